@@ -1,0 +1,16 @@
+# Notes
+
+## Open questions
+- SPEC.md doesn't say which way a thruster pushes once the craft has turned. Here the arrows always
+  push along the screen, so that the orbit is the only thing that bends a path.
+- It doesn't say what follows a touch of the port outside the limits. Here the mission ends.
+
+## Rules that must always hold
+1. I dock only if my position, angle and closing speed are all within the limits on the screen. If
+   they are when I touch the port, I do dock.
+2. If I leave the thrusters alone, I fly exactly the dotted forecast, and end as it says.
+3. Every pulse costs exactly one unit of fuel. Nothing else costs any, and an empty tank fires nothing.
+4. Higher craft fall behind and lower ones pull ahead, as they do in a real orbit.
+5. I can't fly through a solar panel, a visitor or the station.
+6. Every mission can be won with the fuel that it gives me.
+7. However a mission ends, I see my approach, the fuel that I spent and my speed at any contact.
