@@ -1,0 +1,68 @@
+// How a craft moves as seen from a station in a circular orbit. The station is at the origin, x
+// points the way that it travels, and y points away from the Earth. Units are meters and seconds.
+import math { tau }
+import vectors { Vec2, vec2 }
+
+pub type Vector = Vec2<F64>
+
+// One lap of the Earth, at about 400 km.
+pub const lap_seconds = 92 * 60
+
+// How fast the station goes around, in radians per second.
+const lap_rate = tau / F64(lap_seconds)
+
+// Angles are whole tenths of a degree, so that opposite pulses cancel exactly.
+pub const full_turn = 3600
+
+// Counterclockwise from straight ahead.
+pub type Heading = Int where 0 <= it < full_turn
+
+pub data Craft {
+  position: Vector,
+  velocity: Vector = vec2(0.0, 0.0),
+  heading: Heading = 0,
+  spin: Int = 0,  // the change in heading each second
+}
+
+// What one pulse adds to the velocity and to the spin.
+pub table Thruster | push: Vector     | twist: Int {
+  ahead            | vec2(0.01, 0.0)  | 0
+  back             | vec2(-0.01, 0.0) | 0
+  up               | vec2(0.0, 0.01)  | 0
+  down             | vec2(0.0, -0.01) | 0
+  turn_left        | vec2(0.0, 0.0)   | 2
+  turn_right       | vec2(0.0, 0.0)   | -2
+}
+
+pub fn Craft.after_pulse(self, thruster: Thruster) -> Craft {
+  Craft { ..self, velocity: @velocity + thruster.push, spin: @spin + thruster.twist }
+}
+
+const sine = lap_rate.sin()
+const cosine = lap_rate.cos()
+
+// Coasts for one second. This is the exact solution of the Clohessy-Wiltshire equations, and not an
+// approximation of it, so a path that should close does so on every lap.
+pub fn Craft.after_second(self) -> Craft {
+  (x, y) = (@position.x, @position.y)
+  (ahead, up) = (@velocity.x, @velocity.y)
+  swerve = 2.0 * (1.0 - cosine) / lap_rate
+
+  Craft {
+    position: vec2(
+      x + 6.0 * (sine - lap_rate) * y + (4.0 * sine / lap_rate - 3.0) * ahead - swerve * up,
+      (4.0 - 3.0 * cosine) * y + swerve * ahead + sine / lap_rate * up,
+    ),
+    velocity: vec2(
+      6.0 * lap_rate * (cosine - 1.0) * y + (4.0 * cosine - 3.0) * ahead - 2.0 * sine * up,
+      3.0 * lap_rate * sine * y + 2.0 * sine * ahead + cosine * up,
+    ),
+    heading: (@heading + @spin).floor_mod(full_turn),
+    spin: @spin,
+  }
+}
+
+// A craft in a circular orbit of its own, which keeps its height.
+pub fn Craft.circling_at(position: Vector) -> Craft {
+  Craft { position, velocity: vec2(-1.5 * lap_rate * position.y, 0.0) }
+}
