@@ -1,11 +1,12 @@
 // The state of the game, and what the player can do to it. It knows nothing about the screen.
-import vectors { vec2 }
-import ./orbit { Craft, Thruster }
+import ./flight { Flight }
+import ./missions
+import ./orbit { Thruster }
 
-pub type App { pub readonly craft: Craft }
+pub type App { pub readonly flight: Flight }
 
-pub fn App.new() -> App { App { craft: Craft { position: vec2(-60.0, 0.0) } } }
+pub fn App.new() -> App { App { flight: Flight.new(missions.all[0]) } }
 
-pub fn App.fire(edit self, thruster: Thruster) { @craft = @craft.after_pulse(thruster) }
+pub fn App.fire(edit self, thruster: Thruster) { @flight.fire(thruster) }
 
-pub fn App.tick(edit self) { @craft = @craft.after_second() }
+pub fn App.tick(edit self) { @flight.step() }

@@ -4,7 +4,7 @@ import ./app { App }
 
 // This runs again after every key or timer, so it changes the state only inside a handler.
 pub fn show(edit app: App) {
-  position = app.craft.position
+  position = app.flight.craft.position
   ui.label("Ahead {position.x.to_fixed(1)} m, up {position.y.to_fixed(1)} m")
   if ui.every("clock", 50ms) { app.tick() }
   if ui.is_pressed(:right) { app.fire(:ahead) }

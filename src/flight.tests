@@ -1,0 +1,75 @@
+import vectors { vec2 }
+import ./missions
+
+// The first mission, but from this start.
+fn flight_from(start: Craft) -> Flight { Flight.new(Mission { ..missions.all[0], start }) }
+
+fn Flight.coast(edit self, seconds: Int) {
+  for _ in 0..seconds { @step() }
+}
+
+fn ending_from(start: Craft) -> Ending? {
+  var flight = flight_from(start)
+  flight.coast(20_000)
+  flight.ending
+}
+
+const gentle = Craft { position: vec2(-27.0, 0.0), velocity: vec2(0.05, 0.0) }
+
+test "a gentle, centered and straight approach docks" {
+  expect ending_from(gentle) is some(:docked(_))
+}
+
+test "an approach that's off center, crooked or fast bounces" {
+  start = each(
+    Craft { ..gentle, position: vec2(-27.0, 1.3) },
+    Craft { ..gentle, heading: 101 },
+    Craft { ..gentle, heading: 1800 },
+    Craft { ..gentle, velocity: vec2(0.13, 0.0) },
+  )
+  expect ending_from(start) is some(:bounced(_))
+}
+
+test "a perfect approach to the wrong port is a collision" {
+  start = Craft { position: vec2(0.0, 7.5), velocity: vec2(0.0, -0.05), heading: 2700 }
+  expect ending_from(start) == :hit(:hull)
+}
+
+test "thrusting straight at the port misses it, at any speed that could dock" {
+  var flight = Flight.new(missions.all[0])
+  for _ in 0..each(1..=12) { flight.fire(:ahead) }
+  flight.coast(100_000)
+  expect flight.ending is some(:hit(_) | :lost)
+}
+
+test "a craft in a higher orbit is lost behind the station" {
+  expect ending_from(Craft.circling_at(vec2(0.0, 100.0))) == :lost
+}
+
+test "an empty tank fires nothing, and the craft can still coast in" {
+  var flight = Flight.new(Mission { ..missions.all[0], start: gentle, fuel: 2 })
+  for _ in 0..50 { flight.fire(:ahead) }
+  expect flight.fuel == 0 and flight.pulses.size == 2
+  expect flight.craft.velocity.x.is_near(0.07, 1e-12)
+  flight.coast(100)
+  expect flight.ending is some(:docked(_))
+}
+
+test "nothing changes once a mission is over" {
+  var flight = flight_from(gentle)
+  flight.coast(100)
+  docked = copy flight
+  flight.fire(each(Thruster.all))
+  flight.step()
+  flight.call_off()
+  expect flight == docked
+}
+
+test "the track follows the craft, and doesn't grow while it's still" {
+  var still = Flight.new(missions.all[0]), moving = flight_from(gentle)
+  still.coast(1000)
+  moving.coast(1000)
+  expect still.track == [still.craft.position]
+  expect moving.track[0] == gentle.position
+  expect (moving.track[moving.track.size - 1] - moving.craft.position).length() < 0.3
+}
