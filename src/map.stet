@@ -1,0 +1,149 @@
+// Pictures of the station, the craft and its paths.
+import vectors { vec2 }
+import extra/tui { Frame, Style }
+import ./camera { Camera, Zoom }
+import ./dots { Dots, dots_across }
+import ./flight { Flight }
+import ./forecast { Forecast }
+import ./missions { Mission }
+import ./orbit { Craft, Vector, full_turn }
+import ./palette
+import ./station { Kind, Rectangle, craft_radius }
+
+// How many of the track's latest points are drawn behind the craft.
+const trail_points = 1000
+
+// How far the guide lines reach from the port, in meters.
+const guide_length = 14.0
+
+// A craft whose radius is under this many dots is drawn as an arrow.
+const smallest_radius = 3.0
+
+// The gap between the forecast's dots.
+const dot_spacing = 3.0
+
+const arrows = ["▶", "◥", "▲", "◤", "◀", "◣", "▼", "◢"]
+
+pub fn draw_flight(edit frame: Frame, flight: Flight, forecast: Forecast, zoom: Zoom) {
+  port = flight.mission.berth.face
+  camera = Camera.following(flight.craft.position, port, (frame.columns, frame.rows), zoom)
+  var dots = Dots.new(frame.columns, frame.rows)
+  draw_guides(edit dots, camera, flight.mission)
+  draw_line(edit dots, camera, flight.track.last_items(trail_points), palette.trail)
+  draw_forecast(edit dots, camera, forecast)
+  draw_station(edit dots, camera, flight.mission)
+  dots.paint(edit frame)
+
+  draw_forecast_end(edit frame, camera, forecast)
+  draw_craft(edit frame, camera, flight.craft)
+  draw_scale(edit frame, camera)
+}
+
+fn draw_station(edit dots: Dots, camera: Camera, mission: Mission) {
+  for obstacle in mission.obstacles {
+    draw_rectangle(edit dots, camera, obstacle.shape, obstacle.kind, style_of(obstacle.kind))
+  }
+
+  draw_rectangle(edit dots, camera, mission.berth.collar(), :hull, palette.port)
+}
+
+table style_of(kind: Kind) -> Style {
+  :hull    => palette.hull
+  :panel   => palette.panel
+  :visitor => palette.visitor
+}
+
+// Each kind has its own texture, so that they can be told apart without color.
+fn draw_rectangle(edit dots: Dots, camera: Camera, shape: Rectangle, kind: Kind, style: Style) {
+  (left, top) = camera.dot_at(shape.center + vec2(-shape.half.x, shape.half.y))
+  (right, bottom) = camera.dot_at(shape.center + vec2(shape.half.x, -shape.half.y))
+  dots.fill((left, top), (right, bottom), style, (x, y) => {
+    is_edge = x == left or x == right or y == top or y == bottom
+    is_edge or match kind {
+      :hull => true
+      :panel => (y - top) % 3 == 0 or x == (left + right) / 2
+      :visitor => (x - left + y - top) % 2 == 0
+    }
+  })
+}
+
+// Two dashed lines, between which the craft's center is within the limit on its offset.
+fn draw_guides(edit dots: Dots, camera: Camera, mission: Mission) {
+  berth = mission.berth
+  aside = berth.outward.perpendicular() * (F64(mission.limits.offset_cm) / 100.0)
+  if aside.length() < 1.5 * camera.meters_per_dot { return }
+
+  var distance = 0.0
+  while distance < guide_length {
+    for side in [aside, -aside] {
+      (x, y) = camera.dot_at(berth.face + berth.outward * distance + side)
+      dots.plot(x, y, palette.guide)
+    }
+
+    distance += 2.0 * camera.meters_per_dot
+  }
+}
+
+fn draw_line(edit dots: Dots, camera: Camera, points: [Vector], style: Style) {
+  for index in 1..points.size {
+    dots.line(camera.dot_at(points[index - 1]), camera.dot_at(points[index]), style)
+  }
+}
+
+fn draw_forecast(edit dots: Dots, camera: Camera, forecast: Forecast) {
+  var last = forecast.path[0].position
+  for craft in forecast.path {
+    if (craft.position - last).length() < dot_spacing * camera.meters_per_dot { continue }
+    (x, y) = camera.dot_at(craft.position)
+    dots.plot(x, y, palette.forecast)
+    last = craft.position
+  }
+}
+
+fn draw_forecast_end(edit frame: Frame, camera: Camera, forecast: Forecast) {
+  (column, row) = camera.cell_at(forecast.path[forecast.seconds()].position)
+  match forecast.ending {
+    some(:docked(_)) => frame.put(column, row, "✓", palette.good)
+    some(:bounced(_) | :hit(_)) => frame.put(column, row, "✗", palette.bad)
+    some(:lost | :called_off) | none => {}
+  }
+}
+
+// From close up, the craft is the disc that collides, with a wedge that points at its nose.
+fn draw_craft(edit frame: Frame, camera: Camera, craft: Craft) {
+  if craft_radius < smallest_radius * camera.meters_per_dot {
+    (column, row) = camera.cell_at(craft.position)
+    eighth = full_turn / arrows.size
+    frame.put(
+      column,
+      row,
+      arrows[(craft.heading + eighth / 2) / eighth % arrows.size],
+      palette.craft,
+    )
+    return
+  }
+
+  angle = (F64(craft.heading) / 10.0).to_radians()
+  nose = vec2(angle.cos(), angle.sin())
+  (x, y) = camera.dot_at(craft.position)
+  reach = (craft_radius / camera.meters_per_dot).ceil().to_int_clamped()
+  var dots = Dots.new(frame.columns, frame.rows)
+  dots.fill((x - reach, y - reach), (x + reach, y + reach), palette.craft, (dot_x, dot_y) => {
+    offset = camera.place_at(dot_x, dot_y) - camera.place_at(x, y)
+    (along, across) = (nose.dot(offset), nose.cross(offset).abs())
+    is_rim = offset.length() > craft_radius - 0.7 * camera.meters_per_dot
+    is_wedge = along > -0.4 * craft_radius and across < 0.45 * (craft_radius - along)
+    offset.length() <= craft_radius + 0.3 * camera.meters_per_dot and (is_rim or is_wedge)
+  })
+
+  dots.paint(edit frame)
+}
+
+// A ruler of a round length, at the bottom left.
+fn draw_scale(edit frame: Frame, camera: Camera) {
+  meters_per_cell = camera.meters_per_dot * F64(dots_across)
+  lengths = [1, 2, 5, 10, 20, 50, 100, 200, 500, 1000, 2000, 5000]
+  meters = lengths.first_where(length => F64(length) >= 5.0 * meters_per_cell) else return
+  cells = (F64(meters) / meters_per_cell).round().to_int_clamped()
+  frame.put(0, frame.rows - 1, "├{"─".repeat(cells - 1)}┤ {meters} m", palette.faint)
+}
