@@ -23,6 +23,11 @@ pub type Ending =
   | lost
   | called_off
 
+// How far the edge of the craft is from the middle of the port, in meters.
+pub fn Mission.gap_to_port(self, craft: Craft) -> F64 {
+  (craft.position - @berth.face).length() - station.craft_radius
+}
+
 // How the mission ends with the craft here, or none if it goes on.
 pub fn Mission.ending_at(self, craft: Craft) -> Ending? {
   spec is_clear = every obstacle in @obstacles { not obstacle.shape.touches_craft(craft.position) }

@@ -1,7 +1,11 @@
 // A Session runs the view with no terminal.
+import extra/term_ui as ui
 import extra/tui { Frame }
 
+const up = "\x1b[A"
+const down = "\x1b[B"
 const right = "\x1b[C"
+const left = "\x1b[D"
 
 type Game { app: App, session: ui.Session }
 
@@ -29,10 +33,30 @@ fn Game.wait(edit self, time: Duration) {
   }
 }
 
-test "a pulse ahead moves the craft ahead and up" {
+test "each thruster key fires its own pulse" {
   var game = Game.new()
-  expect game.shows("Ahead -60.0 m, up 0.0 m")
-  game.press(right)
-  game.wait(5s)
-  expect game.shows("Ahead -59.0 m, up 0.1 m")
+  game.press("{right}{left}{up}{down}ad")
+  expect game.app.flight.pulses.map(pulse => pulse.thruster)
+    == [:ahead, :back, :up, :down, :turn_left, :turn_right]
+}
+
+test "a flight waits for Space, and then runs at the speed on the screen" {
+  var game = Game.new()
+  game.wait(1s)
+  expect game.shows("PAUSED  0:00  ×20")
+  game.press(" ")
+  game.wait(1s)
+  expect game.shows("0:20  ×20") and not game.shows("PAUSED")
+  game.press("++-")
+  game.wait(1s)
+  expect game.shows("1:10  ×50")
+}
+
+test "z and x zoom the map" {
+  var game = Game.new()
+  expect game.shows("┤ 5 m")
+  game.press("xxxx")
+  expect game.shows("┤ 20 m")
+  game.press("zzzz")
+  expect game.shows("┤ 5 m")
 }
