@@ -3,6 +3,7 @@ import extra/term_ui as ui
 import extra/tui { Key }
 import ./app { App }
 import ./forecast { Forecast }
+import ./instruments
 import ./map
 import ./orbit { Thruster }
 import ./pace
@@ -32,7 +33,12 @@ pub fn show(edit app: App) {
   handle_events(edit app)
   forecast = Forecast.of(app.flight)
   widgets.title_bar(app.flight.mission.title, clock_status(app))
-  ui.canvas((edit frame) => map.draw_flight(edit frame, app.flight, forecast, app.zoom))
+  ui.row(gap: 1, () => {
+    ui.canvas((edit frame) => map.draw_flight(edit frame, app.flight, forecast, app.zoom))
+    ui.separator()
+    instruments.show(app.flight, forecast)
+  })
+
   ui.label(advice(app), style: palette.notice)
   widgets.key_line(keys)
 }
@@ -57,7 +63,9 @@ fn clock_status(app: App) -> Text {
 }
 
 fn advice(app: App) -> Str {
-  if app.pace.is_paused {
+  if app.flight.fuel == 0 {
+    "The tank is empty, so the forecast is where you're going."
+  } else if app.pace.is_paused {
     "Tap the thrusters to bend the dotted forecast. Space starts the clock."
   } else if app.pace.is_held_back(app.flight) {
     "The clock has slowed down for the last few meters."
