@@ -13,6 +13,10 @@ pub type App {
 
 pub fn App.new() -> App { App { flight: Flight.new(missions.all[0]) } }
 
+pub fn App.retry(edit self) { self = App { flight: Flight.new(@flight.mission) } }
+
+pub fn App.give_up(edit self) { @flight.call_off() }
+
 pub fn App.fire(edit self, thruster: Thruster) { @flight.fire(thruster) }
 
 pub fn App.tick(edit self) { @pace.advance(edit @flight) }

@@ -26,7 +26,7 @@ const keys = [
   ("space", "pause"),
   ("- +", "clock"),
   ("z x", "zoom"),
-  ("q", "quit"),
+  ("q", "give up"),
 ]
 
 pub fn show(edit app: App) {
@@ -54,7 +54,7 @@ fn handle_events(edit app: App) {
   if ui.is_pressed(:char('-')) { app.pace.slow_down() }
   if ui.is_pressed(:char('z')) { app.zoom_by(1) }
   if ui.is_pressed(:char('x')) { app.zoom_by(-1) }
-  if ui.is_pressed(:char('q')) { ui.quit() }
+  if ui.is_pressed(:char('q')) or ui.is_pressed(:escape) { app.give_up() }
 }
 
 fn clock_status(app: App) -> Text {

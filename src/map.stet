@@ -39,6 +39,26 @@ pub fn draw_flight(edit frame: Frame, flight: Flight, forecast: Forecast, zoom: 
   draw_scale(edit frame, camera)
 }
 
+// The whole of a flight, from its start, with a mark wherever a thruster fired.
+pub fn draw_approach(edit frame: Frame, flight: Flight) {
+  path = flight.track + [flight.craft.position]
+  camera = Camera.fitting(path + [flight.mission.berth.face], (frame.columns, frame.rows), 0.85)
+  var dots = Dots.new(frame.columns, frame.rows)
+  draw_line(edit dots, camera, path, palette.approach)
+  draw_station(edit dots, camera, flight.mission)
+  dots.paint(edit frame)
+
+  for pulse in flight.pulses { mark(edit frame, camera, pulse.position, "•", palette.pulse) }
+  draw_craft(edit frame, camera, flight.craft)
+  mark(edit frame, camera, flight.mission.start.position, "S", palette.heading)
+  draw_scale(edit frame, camera)
+}
+
+fn mark(edit frame: Frame, camera: Camera, place: Vector, symbol: Str, style: Style) {
+  (column, row) = camera.cell_at(place)
+  frame.put(column, row, symbol, style)
+}
+
 fn draw_station(edit dots: Dots, camera: Camera, mission: Mission) {
   for obstacle in mission.obstacles {
     draw_rectangle(edit dots, camera, obstacle.shape, obstacle.kind, style_of(obstacle.kind))
@@ -101,10 +121,10 @@ fn draw_forecast(edit dots: Dots, camera: Camera, forecast: Forecast) {
 }
 
 fn draw_forecast_end(edit frame: Frame, camera: Camera, forecast: Forecast) {
-  (column, row) = camera.cell_at(forecast.path[forecast.seconds()].position)
+  end = forecast.path[forecast.seconds()].position
   match forecast.ending {
-    some(:docked(_)) => frame.put(column, row, "✓", palette.good)
-    some(:bounced(_) | :hit(_)) => frame.put(column, row, "✗", palette.bad)
+    some(:docked(_)) => mark(edit frame, camera, end, "✓", palette.good)
+    some(:bounced(_) | :hit(_)) => mark(edit frame, camera, end, "✗", palette.bad)
     some(:lost | :called_off) | none => {}
   }
 }
@@ -112,15 +132,9 @@ fn draw_forecast_end(edit frame: Frame, camera: Camera, forecast: Forecast) {
 // From close up, the craft is the disc that collides, with a wedge that points at its nose.
 fn draw_craft(edit frame: Frame, camera: Camera, craft: Craft) {
   if craft_radius < smallest_radius * camera.meters_per_dot {
-    (column, row) = camera.cell_at(craft.position)
     eighth = full_turn / arrows.size
-    frame.put(
-      column,
-      row,
-      arrows[(craft.heading + eighth / 2) / eighth % arrows.size],
-      palette.craft,
-    )
-    return
+    arrow = arrows[(craft.heading + eighth / 2) / eighth % arrows.size]
+    return mark(edit frame, camera, craft.position, arrow, palette.craft)
   }
 
   angle = (F64(craft.heading) / 10.0).to_radians()

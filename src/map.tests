@@ -1,5 +1,6 @@
 import extra/tui
 import ./missions
+import ./orbit { Thruster }
 
 // What's in the cell that shows this place.
 fn run_at(flight: Flight, place: Vector) -> tui.Run {
@@ -45,4 +46,18 @@ test "the forecast is dotted along its path, and marks a collision" {
 
   dotted = forecast.path.count(craft => run_at(flight, craft.position).style == palette.forecast)
   expect dotted > forecast.path.size / 2
+}
+
+test "the plot has room for the whole approach, and marks its pulses" {
+  var flight = Flight.new(missions.all[0])
+  for thruster in [Thruster.up, :down] {
+    for _ in 0..10 { flight.fire(thruster) }
+    for _ in 0..2000 { flight.step() }
+  }
+
+  var frame = Frame.new((50, 20))
+  draw_approach(edit frame, flight)
+  rows = frame.runs().filter(row => row.any(run => run.style == palette.approach))
+  expect rows.size >= 8
+  for symbol in ["S", "•", "▶"] { expect frame.text().count(symbol) == 1 }
 }

@@ -16,3 +16,5 @@ pub const guide = Style { color: :green, dim: true }
 pub const craft = Style { color: :yellow, bold: true }
 pub const forecast = Style { color: :cyan }
 pub const trail = Style { color: :numbered(241) }
+pub const approach = Style { color: :cyan }
+pub const pulse = Style { color: :numbered(208), bold: true }

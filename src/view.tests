@@ -36,6 +36,12 @@ fn Game.wait(edit self, time: Duration) {
   }
 }
 
+// Runs the clock at its fastest until the mission is over.
+fn Game.coast_to_end(edit self) {
+  @press("+++ ")
+  while not @shows("Your approach") { @wait(500ms) }
+}
+
 test "each thruster key fires its own pulse" {
   var game = Game.new()
   game.press("{right}{left}{up}{down}ad")
@@ -96,4 +102,38 @@ test "the forecast says in words what coasting comes to" {
   var game = Game.new()
   game.press(keys)
   expect game.shows(outlook)
+}
+
+test "every ending shows the plot, the fuel spent and the speed at contact" {
+  (keys, verdict, fuel, speed) = each(
+    (right.repeat(9) + down.repeat(4), "DOCKED", 13, "9.9 cm/s"),
+    (right.repeat(60), "BOUNCED OFF", 60, "60.0 cm/s"),
+    (right.repeat(12), "COLLISION", 12, "12.6 cm/s"),
+    (left.repeat(30), "LOST", 30, "no contact"),
+    ("{up}q", "CALLED OFF", 1, "no contact"),
+  )
+  var game = Game.new()
+  game.press(keys)
+  game.coast_to_end()
+  expect game.shows(verdict) and game.shows("Fuel spent {fuel} of 80")
+  expect game.shows("Speed at contact {speed}")
+  expect game.frame().runs().any(row => row.any(run => run.text == "S"))
+}
+
+test "a bounce shows which limit was broken" {
+  var game = Game.new()
+  game.press(right.repeat(8) + down.repeat(4))
+  game.coast_to_end()
+  expect game.shows("✗ Offset m 1.44 1.20") and game.shows("✓ Closing cm/s 8.4 12.0")
+}
+
+test "late taps leave the plot alone, and r starts afresh" {
+  var game = Game.new()
+  game.press("{up}+ q")
+  ended = game.frame().text()
+  game.press("{up}{down}{left}{right}ad +-zx")
+  game.wait(1s)
+  expect game.frame().text() == ended
+  game.press("r")
+  expect game.shows("FUEL LEFT 80 of 80") and game.shows("PAUSED 0:00 ×20")
 }

@@ -1,0 +1,71 @@
+// The screen at the end of a mission: a plot of the approach, the fuel spent and the speed at
+// contact. The keys that fly the craft do nothing here, so a late tap can't dismiss it.
+import extra/term_ui as ui
+import extra/tui { Run }
+import ./app { App }
+import ./flight { Flight }
+import ./instruments { figure }
+import ./map
+import ./missions { Ending, radar_range }
+import ./palette
+import ./units
+import ./widgets
+
+pub fn show(edit app: App, ending: Ending) {
+  flight = app.flight
+  widgets.title_bar(flight.mission.title, "Your approach")
+  ui.row(gap: 1, () => {
+    ui.canvas((edit frame) => map.draw_approach(edit frame, flight))
+    ui.separator()
+    ui.column(width: :fixed(instruments.width), gap: 1, () => report(flight, ending))
+  })
+
+  legend()
+  widgets.key_line([("r", "try again"), ("q", "quit")])
+
+  if ui.is_pressed(:char('r')) { app.retry() }
+  if ui.is_pressed(:char('q')) { ui.quit() }
+}
+
+fn report(flight: Flight, ending: Ending) {
+  ui.column(() => {
+    (verdict, reason) = describe(ending)
+    ui.label(verdict, style: if ending is :docked(_) { palette.good } else { palette.bad })
+    ui.text(reason)
+  })
+
+  ui.column(() => {
+    figure("Fuel spent", "{flight.pulses.size} of {flight.mission.fuel}")
+    figure("Speed at contact", match ending {
+      :docked(_) | :bounced(_) | :hit(_) => units.speed(flight.craft.velocity.length())
+      :lost | :called_off => "no contact"
+    })
+
+    figure("Flight time", units.clock(flight.seconds))
+  })
+
+  if ending is :docked(reading) | :bounced(reading) {
+    instruments.checklist("AT CONTACT", reading, flight.mission.limits)
+  }
+}
+
+fn describe(ending: Ending) -> (Str, Text) {
+  match ending {
+    :docked(_) => ("DOCKED", "The latches close, and the supplies are delivered.")
+    :bounced(_) => ("BOUNCED OFF", "You reached the port, but not within every limit.")
+    :hit(kind) => ("COLLISION", "You hit {kind.title}.")
+    :lost => ("LOST", "You drifted more than {units.distance(radar_range)} from the station.")
+    :called_off => ("CALLED OFF", "The supplies will have to wait.")
+  }
+}
+
+fn legend() {
+  ui.styled_text([
+    Run { text: "S", style: palette.heading },
+    Run { text: " start  " },
+    Run { text: "⠒⠒", style: palette.approach },
+    Run { text: " your path  " },
+    Run { text: "•", style: palette.pulse },
+    Run { text: " thruster pulses" },
+  ])
+}
