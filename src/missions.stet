@@ -9,11 +9,13 @@ pub const radar_range = 1000.0
 
 pub data Mission {
   title: Text,
+  briefing: Text,
   start: Craft,
   berth: Berth,
   obstacles: List<Obstacle>,
   limits: Limits,
   fuel: Size,
+  par: Size,  // the fuel that a good flight spends
 }
 
 pub type Ending =
@@ -56,13 +58,76 @@ pub fn Mission.ending_at(self, craft: Craft) -> Ending? {
   if craft.position.length() > radar_range { :lost } else { none }
 }
 
+// The station, with visitors docked at these ports and parked this far ahead of it.
+fn scene(target: Berth, docked: [Berth], parked: [F64]) -> List<Obstacle> {
+  station.structure(target) + docked.map(Berth.docked_visitor) + parked.map(station.parked_visitor)
+}
+
 pub const all: List<Mission> = [
   Mission {
     title: "The last stretch",
+    briefing: "The port is dead ahead, so tap → nine times and watch the forecast curl away. "
+      + "Speeding up lifts you into a higher, slower orbit. Bend the path back with ↓.",
     start: Craft { position: vec2(-60.0, 0.0) },
     berth: :rear,
-    obstacles: station.structure(:rear) + [Berth.front.docked_visitor()],
+    obstacles: scene(:rear, [:front], []),
     limits: Limits { offset_cm: 120, angle_tenths: 100, closing_mm: 120 },
     fuel: 80,
+    par: 13,
+  },
+  Mission {
+    title: "The long way",
+    briefing: "You're far behind, with too little fuel to push straight in. So brake! Two taps "
+      + "of ← drop you into a lower, faster orbit. Speed up the clock, and steer as you rise.",
+    start: Craft { position: vec2(-360.0, 0.0) },
+    berth: :rear,
+    obstacles: scene(:rear, [:front, :top], [-130.0]),
+    limits: Limits { offset_cm: 120, angle_tenths: 100, closing_mm: 100 },
+    fuel: 36,
+    par: 14,
+  },
+  Mission {
+    title: "From below",
+    briefing: "Your lower orbit is already catching up. Climb between the solar panels to the "
+      + "bottom port, nose first. Tap a to start turning, and d to stop.",
+    start: Craft.circling_at(vec2(-220.0, -60.0)),
+    berth: :bottom,
+    obstacles: scene(:bottom, [:rear, :front], []),
+    limits: Limits { offset_cm: 100, angle_tenths: 80, closing_mm: 100 },
+    fuel: 70,
+    par: 20,
+  },
+  Mission {
+    title: "The far side",
+    briefing: "Visitors have taken every port but the front one, and two more are parked in "
+      + "line. Swing under them all, come up on the far side and turn to face the station.",
+    start: Craft { position: vec2(-130.0, 0.0) },
+    berth: :front,
+    obstacles: scene(:front, [:rear, :top, :bottom], [-70.0, 70.0]),
+    limits: Limits { offset_cm: 100, angle_tenths: 60, closing_mm: 80 },
+    fuel: 60,
+    par: 20,
+  },
+  Mission {
+    title: "Tumbling down",
+    briefing: "You're high, falling behind and spinning. Stop the spin with your nose toward the "
+      + "Earth, and drop between the solar panels before the station passes under you.",
+    start: Craft { ..Craft.circling_at(vec2(300.0, 70.0)), heading: 1800, spin: 6 },
+    berth: :top,
+    obstacles: scene(:top, [:rear, :front, :bottom], [80.0]),
+    limits: Limits { offset_cm: 80, angle_tenths: 50, closing_mm: 80 },
+    fuel: 55,
+    par: 20,
+  },
+  Mission {
+    title: "On fumes",
+    briefing: "You overshot by half a kilometer, and the tank is nearly dry. To go back, thrust "
+      + "ahead, and let a higher orbit carry you over the station. Zoom out with x to plan it.",
+    start: Craft { position: vec2(520.0, 0.0), heading: 1800 },
+    berth: :rear,
+    obstacles: scene(:rear, [:front, :top, :bottom], [90.0, -80.0]),
+    limits: Limits { offset_cm: 60, angle_tenths: 40, closing_mm: 60 },
+    fuel: 26,
+    par: 14,
   },
 ]
