@@ -5,22 +5,49 @@ import ./missions
 import ./orbit { Thruster }
 import ./pace { Pace }
 
-pub type App {
+// A flight, and how the player is watching it.
+pub type Attempt {
   pub readonly flight: Flight,
   pub pace: Pace = Pace.new(),
   pub readonly zoom: Zoom = 0,
 }
 
-pub fn App.new() -> App { App { flight: Flight.new(missions.all[0]) } }
+pub fn Attempt.fire(edit self, thruster: Thruster) { @flight.fire(thruster) }
 
-pub fn App.retry(edit self) { self = App { flight: Flight.new(@flight.mission) } }
+pub fn Attempt.tick(edit self) { @pace.advance(edit @flight) }
 
-pub fn App.give_up(edit self) { @flight.call_off() }
+pub fn Attempt.give_up(edit self) { @flight.call_off() }
 
-pub fn App.fire(edit self, thruster: Thruster) { @flight.fire(thruster) }
-
-pub fn App.tick(edit self) { @pace.advance(edit @flight) }
-
-pub fn App.zoom_by(edit self, steps: Int) {
+pub fn Attempt.zoom_by(edit self, steps: Int) {
   if Zoom.of(@zoom + steps) is some(zoom) { @zoom = zoom }
+}
+
+pub type App {
+  pub selected: Size = 0,                    // a position in `missions.all`
+  pub attempt: Attempt? = none,              // none while the player is choosing a mission
+  pub readonly best: Map<Int, Int> = Map(),  // the least fuel that each mission has been won with
+}
+
+pub fn App.new() -> App { App {} }
+
+// Starts the selected mission, or starts it again.
+pub fn App.launch(edit self) {
+  _ = @record_win()
+  @attempt = Attempt { flight: Flight.new(missions.all[@selected]) }
+}
+
+// Goes back to the list of missions, and after a win selects the next one.
+pub fn App.leave_attempt(edit self) {
+  if @record_win() and @selected + 1 < missions.all.size { @selected += 1 }
+  @attempt = none
+}
+
+// Returns false if the attempt isn't a win.
+fn App.record_win(edit self) -> Bool {
+  attempt = @attempt else return false
+  if attempt.flight.ending is not some(:docked(_)) { return false }
+  spent = attempt.flight.pulses.size
+  edit best = @best.get_or_insert(@selected, spent)
+  best = min(best, spent)
+  true
 }

@@ -1,7 +1,7 @@
 // The screen during a flight, and its keys.
 import extra/term_ui as ui
 import extra/tui { Key }
-import ./app { App }
+import ./app { Attempt }
 import ./forecast { Forecast }
 import ./instruments
 import ./map
@@ -29,45 +29,49 @@ const keys = [
   ("q", "give up"),
 ]
 
-pub fn show(edit app: App) {
-  handle_events(edit app)
-  forecast = Forecast.of(app.flight)
-  widgets.title_bar(app.flight.mission.title, clock_status(app))
+pub fn show(edit attempt: Attempt) {
+  handle_events(edit attempt)
+  forecast = Forecast.of(attempt.flight)
+  widgets.title_bar(attempt.flight.mission.title, clock_status(attempt))
   ui.row(gap: 1, () => {
-    ui.canvas((edit frame) => map.draw_flight(edit frame, app.flight, forecast, app.zoom))
+    ui.column(width: :fill, () => {
+      ui.canvas((edit frame) => map.draw_flight(edit frame, attempt.flight, forecast, attempt.zoom))
+      if attempt.flight.seconds == 0 { ui.text(attempt.flight.mission.briefing) }
+    })
+
     ui.separator()
-    instruments.show(app.flight, forecast)
+    instruments.show(attempt.flight, forecast)
   })
 
-  ui.label(advice(app), style: palette.notice)
+  ui.label(advice(attempt), style: palette.notice)
   widgets.key_line(keys)
 }
 
-fn handle_events(edit app: App) {
-  if ui.every("clock", pace.tick) { app.tick() }
+fn handle_events(edit attempt: Attempt) {
+  if ui.every("clock", pace.tick) { attempt.tick() }
   for thruster in Thruster.all {
-    if ui.is_pressed(key_for(thruster)) { app.fire(thruster) }
+    if ui.is_pressed(key_for(thruster)) { attempt.fire(thruster) }
   }
 
-  if ui.is_pressed(:char(' ')) { app.pace.toggle_pause() }
-  if ui.is_pressed(:char('+')) or ui.is_pressed(:char('=')) { app.pace.speed_up() }
-  if ui.is_pressed(:char('-')) { app.pace.slow_down() }
-  if ui.is_pressed(:char('z')) { app.zoom_by(1) }
-  if ui.is_pressed(:char('x')) { app.zoom_by(-1) }
-  if ui.is_pressed(:char('q')) or ui.is_pressed(:escape) { app.give_up() }
+  if ui.is_pressed(:char(' ')) { attempt.pace.toggle_pause() }
+  if ui.is_pressed(:char('+')) or ui.is_pressed(:char('=')) { attempt.pace.speed_up() }
+  if ui.is_pressed(:char('-')) { attempt.pace.slow_down() }
+  if ui.is_pressed(:char('z')) { attempt.zoom_by(1) }
+  if ui.is_pressed(:char('x')) { attempt.zoom_by(-1) }
+  if ui.is_pressed(:char('q')) or ui.is_pressed(:escape) { attempt.give_up() }
 }
 
-fn clock_status(app: App) -> Text {
-  paused = if app.pace.is_paused { "PAUSED  " } else { "" }
-  "{paused}{units.clock(app.flight.seconds)}  ×{app.pace.speed(app.flight)}"
+fn clock_status(attempt: Attempt) -> Text {
+  paused = if attempt.pace.is_paused { "PAUSED  " } else { "" }
+  "{paused}{units.clock(attempt.flight.seconds)}  ×{attempt.pace.speed(attempt.flight)}"
 }
 
-fn advice(app: App) -> Str {
-  if app.flight.fuel == 0 {
+fn advice(attempt: Attempt) -> Str {
+  if attempt.flight.fuel == 0 {
     "The tank is empty, so the forecast is where you're going."
-  } else if app.pace.is_paused {
+  } else if attempt.pace.is_paused {
     "Tap the thrusters to bend the dotted forecast. Space starts the clock."
-  } else if app.pace.is_held_back(app.flight) {
+  } else if attempt.pace.is_held_back(attempt.flight) {
     "The clock has slowed down for the last few meters."
   } else {
     ""

@@ -11,8 +11,7 @@ import ./palette
 import ./units
 import ./widgets
 
-pub fn show(edit app: App, ending: Ending) {
-  flight = app.flight
+pub fn show(flight: Flight, ending: Ending) {
   widgets.title_bar(flight.mission.title, "Your approach")
   ui.row(gap: 1, () => {
     ui.canvas((edit frame) => map.draw_approach(edit frame, flight))
@@ -21,9 +20,12 @@ pub fn show(edit app: App, ending: Ending) {
   })
 
   legend()
-  widgets.key_line([("r", "try again"), ("q", "quit")])
+  widgets.key_line([("enter", "missions"), ("r", "try again"), ("q", "quit")])
+}
 
-  if ui.is_pressed(:char('r')) { app.retry() }
+pub fn handle_keys(edit app: App) {
+  if ui.is_pressed(:enter) or ui.is_pressed(:escape) { app.leave_attempt() }
+  if ui.is_pressed(:char('r')) { app.launch() }
   if ui.is_pressed(:char('q')) { ui.quit() }
 }
 
@@ -36,6 +38,8 @@ fn report(flight: Flight, ending: Ending) {
 
   ui.column(() => {
     figure("Fuel spent", "{flight.pulses.size} of {flight.mission.fuel}")
+    is_par = ending is :docked(_) and flight.pulses.size <= flight.mission.par
+    figure("Par", if is_par { "★ {flight.mission.par}" } else { "{flight.mission.par}" })
     figure("Speed at contact", match ending {
       :docked(_) | :bounced(_) | :hit(_) => units.speed(flight.craft.velocity.length())
       :lost | :called_off => "no contact"

@@ -2,11 +2,12 @@
 import ./app { App }
 import ./cockpit
 import ./debrief
+import ./menu
 
 // This runs again after every key or timer, so it changes the state only inside a handler.
 pub fn show(edit app: App) {
-  match app.flight.ending {
-    some(ending) => debrief.show(edit app, ending)
-    none => cockpit.show(edit app)
-  }
+  edit attempt = app.attempt else return menu.show(edit app)
+  ending = attempt.flight.ending else return cockpit.show(edit attempt)
+  debrief.show(attempt.flight, ending)
+  debrief.handle_keys(edit app)
 }

@@ -1,6 +1,7 @@
 // A Session runs the view with no terminal.
 import extra/term_ui as ui
 import extra/tui { Frame }
+import ./missions
 
 const up = "\x1b[A"
 const down = "\x1b[B"
@@ -12,6 +13,13 @@ type Game { app: App, session: ui.Session }
 fn Game.new(size: (Int, Int) = (80, 24)) -> Game {
   var game = Game { app: App.new(), session: ui.Session.new(size) }
   _ = game.frame()
+  game
+}
+
+// At the start of the first mission.
+fn Game.flying() -> Game {
+  var game = Game.new()
+  game.press("\r")
   game
 }
 
@@ -43,14 +51,15 @@ fn Game.coast_to_end(edit self) {
 }
 
 test "each thruster key fires its own pulse" {
-  var game = Game.new()
+  var game = Game.flying()
   game.press("{right}{left}{up}{down}ad")
-  expect game.app.flight.pulses.map(pulse => pulse.thruster)
+  attempt = game.app.attempt else panic("it isn't flying")
+  expect attempt.flight.pulses.map(pulse => pulse.thruster)
     == [:ahead, :back, :up, :down, :turn_left, :turn_right]
 }
 
 test "a flight waits for Space, and then runs at the speed on the screen" {
-  var game = Game.new()
+  var game = Game.flying()
   game.wait(1s)
   expect game.shows("PAUSED 0:00 ×20")
   game.press(" ")
@@ -62,7 +71,7 @@ test "a flight waits for Space, and then runs at the speed on the screen" {
 }
 
 test "z and x zoom the map" {
-  var game = Game.new()
+  var game = Game.flying()
   expect game.shows("┤ 10 m")
   game.press("xxxx")
   expect game.shows("┤ 50 m")
@@ -71,7 +80,7 @@ test "z and x zoom the map" {
 }
 
 test "the instruments show the mission's limits, and which are met" {
-  var game = Game.new()
+  var game = Game.flying()
   expect game.shows("To the port 34.0 m") and game.shows("✓ Offset m 0.00 1.20")
   game.press("{left}{up}{up}dd")
   expect game.shows("Moving ← 1.0 cm/s") and game.shows("Moving ↑ 2.0 cm/s")
@@ -82,7 +91,7 @@ test "the instruments show the mission's limits, and which are met" {
 }
 
 test "the gauge drops by one for each key, even one that's held, until the tank is empty" {
-  var game = Game.new()
+  var game = Game.flying()
   game.press(up.repeat(79))
   expect game.shows("FUEL LEFT 1 of 80")
   game.press(up.repeat(5))
@@ -99,7 +108,7 @@ test "the forecast says in words what coasting comes to" {
     (right.repeat(9) + down.repeat(4), "You dock in"),
     (left.repeat(30), "You drift out of radar"),
   )
-  var game = Game.new()
+  var game = Game.flying()
   game.press(keys)
   expect game.shows(outlook)
 }
@@ -112,7 +121,7 @@ test "every ending shows the plot, the fuel spent and the speed at contact" {
     (left.repeat(30), "LOST", 30, "no contact"),
     ("{up}q", "CALLED OFF", 1, "no contact"),
   )
-  var game = Game.new()
+  var game = Game.flying()
   game.press(keys)
   game.coast_to_end()
   expect game.shows(verdict) and game.shows("Fuel spent {fuel} of 80")
@@ -121,14 +130,14 @@ test "every ending shows the plot, the fuel spent and the speed at contact" {
 }
 
 test "a bounce shows which limit was broken" {
-  var game = Game.new()
+  var game = Game.flying()
   game.press(right.repeat(8) + down.repeat(4))
   game.coast_to_end()
   expect game.shows("✗ Offset m 1.44 1.20") and game.shows("✓ Closing cm/s 8.4 12.0")
 }
 
 test "late taps leave the plot alone, and r starts afresh" {
-  var game = Game.new()
+  var game = Game.flying()
   game.press("{up}+ q")
   ended = game.frame().text()
   game.press("{up}{down}{left}{right}ad +-zx")
@@ -136,4 +145,53 @@ test "late taps leave the plot alone, and r starts afresh" {
   expect game.frame().text() == ended
   game.press("r")
   expect game.shows("FUEL LEFT 80 of 80") and game.shows("PAUSED 0:00 ×20")
+}
+
+test "each mission can be chosen, and shows its briefing, its fuel and its own limits" {
+  (index, limits) = each(
+    (0, ["1.20", "10.0", "12.0"]),
+    (1, ["1.20", "10.0", "10.0"]),
+    (2, ["1.00", "8.0", "10.0"]),
+    (3, ["1.00", "6.0", "8.0"]),
+    (4, ["0.80", "5.0", "8.0"]),
+    (5, ["0.60", "4.0", "6.0"]),
+  )
+  mission = missions.all[index]
+  var game = Game.new()
+  game.press(down.repeat(index))
+  expect game.shows(mission.briefing.last_bytes(3)) and not game.shows("…")
+  game.press("\r")
+  expect game.shows("{mission.title} PAUSED") and game.shows("{mission.fuel} of {mission.fuel}")
+  for row, name in ["Offset m", "Angle °", "Closing cm/s"] {
+    expect game.frame().text().lines().any(line => {
+      line.contains(name) and line.trim_end().ends_with(" {limits[row]}")
+    })
+  }
+}
+
+fn Game.win_first_mission(edit self, wasted_pairs: Int) {
+  @press(right.repeat(9) + down.repeat(4) + "ad".repeat(wasted_pairs))
+  @coast_to_end()
+}
+
+test "a win moves on to the next mission, and the list keeps the least fuel" {
+  var game = Game.flying()
+  game.win_first_mission(2)
+  game.press("\r")
+  expect game.app.selected == 1 and game.shows("The last stretch 13 17")
+
+  game.press("{up}\r")
+  game.win_first_mission(0)
+  expect game.shows("Par ★ 13")
+  game.press("r")
+  game.win_first_mission(1)
+  expect game.shows("Par 13")
+  game.press("\r")
+  expect game.shows("The last stretch 13 ★ 13")
+}
+
+test "a failure stays on its mission, and sets no record" {
+  var game = Game.flying()
+  game.press("q\r")
+  expect game.app.selected == 0 and game.shows("The last stretch 13 -")
 }
