@@ -3,6 +3,7 @@
 import extra/term_ui as ui
 import extra/tui { Run }
 import ./app { App }
+import ./chart
 import ./flight { Flight }
 import ./instruments { figure }
 import ./map
@@ -14,7 +15,15 @@ import ./widgets
 pub fn show(flight: Flight, ending: Ending) {
   widgets.title_bar(flight.mission.title, "Your approach")
   ui.row(gap: 1, () => {
-    ui.canvas((edit frame) => map.draw_approach(edit frame, flight))
+    ui.column(width: :fill, () => {
+      ui.canvas((edit frame) => map.draw_approach(edit frame, flight))
+      ui.separator()
+      ui.row(height: :percent(25), gap: 2, () => {
+        fuel_chart(flight)
+        speed_chart(flight)
+      })
+    })
+
     ui.separator()
     ui.column(width: :fixed(instruments.width), gap: 1, () => report(flight, ending))
   })
@@ -51,6 +60,21 @@ fn report(flight: Flight, ending: Ending) {
   if ending is :docked(reading) | :bounced(reading) {
     instruments.checklist("AT CONTACT", reading, flight.mission.limits)
   }
+}
+
+fn fuel_chart(flight: Flight) {
+  var points = List<(Int, F64)>()
+  for earlier, pulse in flight.pulses { points.push((pulse.second, F64(earlier + 1))) }
+  points.push((flight.seconds, F64(flight.pulses.size)))
+  ui.canvas((edit frame) => chart.draw(edit frame, "Fuel spent over time", points, palette.pulse))
+}
+
+fn speed_chart(flight: Flight) {
+  track = flight.track + [flight.track_point()]
+  fastest = track.max_by(point => point.speed) else panic("it has the last point at least")
+  title = "Speed, up to {units.speed(fastest.speed)}"
+  points: List<(Int, F64)> = track.map(point => (point.second, point.speed))
+  ui.canvas((edit frame) => chart.draw(edit frame, title, points, palette.approach))
 }
 
 fn describe(ending: Ending) -> (Str, Text) {

@@ -7,13 +7,15 @@ const track_spacing = 0.2
 
 pub data Pulse { thruster: Thruster, second: Size, position: Vector }
 
+pub data TrackPoint { second: Size, position: Vector, speed: F64 }
+
 pub type Flight {
   pub readonly mission: Mission,
   pub readonly craft: Craft,
   pub readonly fuel: Size,
   pub readonly seconds: Size = 0,
   pub readonly pulses: List<Pulse> = [],
-  pub readonly track: List<Vector> = [],
+  pub readonly track: List<TrackPoint> = [],
   pub readonly ending: Ending? = none,
 }
   // Every unit that has left the tank is one pulse.
@@ -49,11 +51,17 @@ pub fn Flight.step(edit self) {
   }
 
   if @ending is not none { return }
-  is_recorded = @track.last() is some(last) and (@craft.position - last).length() < track_spacing
-  if not is_recorded { @track.push(@craft.position) }
+  is_recorded =
+    @track.last() is some(last) and (@craft.position - last.position).length() < track_spacing
+  if not is_recorded { @track.push(@track_point()) }
   @craft = @craft.after_second()
   @seconds += 1
   @ending = @mission.ending_at(@craft)
+}
+
+// The craft as it is now, which the track doesn't have yet.
+pub fn Flight.track_point(self) -> TrackPoint {
+  TrackPoint { second: @seconds, position: @craft.position, speed: @craft.velocity.length() }
 }
 
 pub fn Flight.call_off(edit self) {

@@ -29,7 +29,8 @@ pub fn draw_flight(edit frame: Frame, flight: Flight, forecast: Forecast, zoom: 
   camera = Camera.following(flight.craft.position, port, (frame.columns, frame.rows), zoom)
   var dots = Dots.new(frame.columns, frame.rows)
   draw_guides(edit dots, camera, flight.mission)
-  draw_line(edit dots, camera, flight.track.last_items(trail_points), palette.trail)
+  trail = flight.track.last_items(trail_points).map(point => point.position)
+  draw_line(edit dots, camera, trail, palette.trail)
   draw_forecast(edit dots, camera, forecast)
   draw_station(edit dots, camera, flight.mission)
   dots.paint(edit frame)
@@ -41,7 +42,7 @@ pub fn draw_flight(edit frame: Frame, flight: Flight, forecast: Forecast, zoom: 
 
 // The whole of a flight, from its start, with a mark wherever a thruster fired.
 pub fn draw_approach(edit frame: Frame, flight: Flight) {
-  path = flight.track + [flight.craft.position]
+  path = flight.track.map(point => point.position) + [flight.craft.position]
   camera = Camera.fitting(path + [flight.mission.berth.face], (frame.columns, frame.rows), 0.85)
   var dots = Dots.new(frame.columns, frame.rows)
   draw_line(edit dots, camera, path, palette.approach)

@@ -126,6 +126,7 @@ test "every ending shows the plot, the fuel spent and the speed at contact" {
   game.coast_to_end()
   expect game.shows(verdict) and game.shows("Fuel spent {fuel} of 80")
   expect game.shows("Speed at contact {speed}")
+  expect game.shows("Fuel spent over time") and game.shows("Speed, up to")
   expect game.frame().runs().any(row => row.any(run => run.text == "S"))
 }
 
