@@ -5,16 +5,30 @@ import ./missions
 import ./orbit { Thruster }
 import ./pace { Pace }
 
+// How long a pulse's exhaust can be seen, in real time.
+const puff_time = 250ms
+
 // A flight, and how the player is watching it.
 pub type Attempt {
   pub readonly flight: Flight,
   pub pace: Pace = Pace.new(),
   pub readonly zoom: Zoom = 0,
+  puff_left: Duration = 0s,
 }
 
-pub fn Attempt.fire(edit self, thruster: Thruster) { @flight.fire(thruster) }
+pub fn Attempt.fire(edit self, thruster: Thruster) {
+  if @flight.fuel > 0 { @puff_left = puff_time }
+  @flight.fire(thruster)
+}
 
-pub fn Attempt.tick(edit self) { @pace.advance(edit @flight) }
+pub fn Attempt.puff(self) -> Thruster? {
+  if @puff_left > 0s { @flight.pulses.last()?.thruster } else { none }
+}
+
+pub fn Attempt.tick(edit self) {
+  if @puff_left > 0s { @puff_left -= pace.tick }
+  @pace.advance(edit @flight)
+}
 
 pub fn Attempt.give_up(edit self) { @flight.call_off() }
 

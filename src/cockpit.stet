@@ -35,7 +35,15 @@ pub fn show(edit attempt: Attempt) {
   widgets.title_bar(attempt.flight.mission.title, clock_status(attempt))
   ui.row(gap: 1, () => {
     ui.column(width: :fill, () => {
-      ui.canvas((edit frame) => map.draw_flight(edit frame, attempt.flight, forecast, attempt.zoom))
+      ui.canvas(
+        (edit frame) => map.draw_flight(
+          edit frame,
+          attempt.flight,
+          forecast,
+          attempt.zoom,
+          attempt.puff(),
+        )
+      )
       if attempt.flight.seconds == 0 { ui.text(attempt.flight.mission.briefing) }
     })
 

@@ -2,11 +2,11 @@
 import vectors { vec2 }
 import extra/tui { Frame, Style }
 import ./camera { Camera, Zoom }
-import ./dots { Dots, dots_across }
+import ./dots { Dots, dots_across, dots_down }
 import ./flight { Flight }
 import ./forecast { Forecast }
 import ./missions { Mission }
-import ./orbit { Craft, Vector, full_turn }
+import ./orbit { Craft, Thruster, Vector, full_turn }
 import ./palette
 import ./station { Kind, Rectangle, craft_radius }
 
@@ -24,10 +24,18 @@ const dot_spacing = 3.0
 
 const arrows = ["▶", "◥", "▲", "◤", "◀", "◣", "▼", "◢"]
 
-pub fn draw_flight(edit frame: Frame, flight: Flight, forecast: Forecast, zoom: Zoom) {
+// `puff` is a thruster whose exhaust can still be seen.
+pub fn draw_flight(
+  edit frame: Frame,
+  flight: Flight,
+  forecast: Forecast,
+  zoom: Zoom = 0,
+  puff: Thruster? = none,
+) {
   port = flight.mission.berth.face
   camera = Camera.following(flight.craft.position, port, (frame.columns, frame.rows), zoom)
   var dots = Dots.new(frame.columns, frame.rows)
+  label_port(edit frame, camera, flight.mission)
   draw_guides(edit dots, camera, flight.mission)
   trail = flight.track.last_items(trail_points).map(point => point.position)
   draw_line(edit dots, camera, trail, palette.trail)
@@ -35,9 +43,11 @@ pub fn draw_flight(edit frame: Frame, flight: Flight, forecast: Forecast, zoom: 
   draw_station(edit dots, camera, flight.mission)
   dots.paint(edit frame)
 
+  draw_edges(edit frame, flight.seconds)
   draw_forecast_end(edit frame, camera, forecast)
+  if puff is some(thruster) { draw_puff(edit frame, camera, flight.craft, thruster) }
   draw_craft(edit frame, camera, flight.craft)
-  draw_scale(edit frame, camera)
+  draw_scale(edit frame, camera, frame.rows - 2)
 }
 
 // The whole of a flight, from its start, with a mark wherever a thruster fired.
@@ -52,12 +62,56 @@ pub fn draw_approach(edit frame: Frame, flight: Flight) {
   for pulse in flight.pulses { mark(edit frame, camera, pulse.position, "•", palette.pulse) }
   draw_craft(edit frame, camera, flight.craft)
   mark(edit frame, camera, flight.mission.start.position, "S", palette.heading)
-  draw_scale(edit frame, camera)
+  draw_scale(edit frame, camera, frame.rows - 1)
 }
 
 fn mark(edit frame: Frame, camera: Camera, place: Vector, symbol: Str, style: Style) {
   (column, row) = camera.cell_at(place)
   frame.put(column, row, symbol, style)
+}
+
+// The Earth slides by along the bottom, to show which way the station is going, and two labels say
+// which way a craft drifts.
+fn draw_edges(edit frame: Frame, seconds: Int) {
+  for column in 0..frame.columns {
+    ground = F64(column + seconds / 10)
+    is_land = (ground / 3.0).sin() + (ground / 7.3).sin() > 0.6
+    frame.put(column, frame.rows - 1, "▄", if is_land { palette.land } else { palette.ocean })
+  }
+
+  lower = "lower pulls ahead →"
+  frame.put(0, 0, "← higher falls behind", palette.faint)
+  frame.put(frame.columns - lower.char_count() - 1, frame.rows - 2, lower, palette.faint)
+}
+
+// From far away the port is only a dot or two, so an arrow points at it.
+fn label_port(edit frame: Frame, camera: Camera, mission: Mission) {
+  if not is_distant(camera) { return }
+  berth = mission.berth
+  arrow = match berth {
+    :rear => "→"
+    :front => "←"
+    :top => "↓"
+    :bottom => "↑"
+  }
+
+  place = berth.face + berth.outward * (F64(dots_down) * camera.meters_per_dot)
+  mark(edit frame, camera, place, arrow, palette.port)
+}
+
+fn is_distant(camera: Camera) -> Bool { craft_radius < smallest_radius * camera.meters_per_dot }
+
+// Exhaust leaves on the side opposite the push. For a turn, it leaves sideways from the nose.
+fn draw_puff(edit frame: Frame, camera: Camera, craft: Craft, thruster: Thruster) {
+  nose = craft.nose()
+  away = if thruster.twist == 0 {
+    -thruster.push
+  } else {
+    nose - nose.perpendicular() * F64(thruster.twist)
+  }
+
+  reach = craft_radius + F64(dots_down) * camera.meters_per_dot
+  mark(edit frame, camera, craft.position + away.normalize_or_zero() * reach, "*", palette.pulse)
 }
 
 fn draw_station(edit dots: Dots, camera: Camera, mission: Mission) {
@@ -132,14 +186,13 @@ fn draw_forecast_end(edit frame: Frame, camera: Camera, forecast: Forecast) {
 
 // From close up, the craft is the disc that collides, with a wedge that points at its nose.
 fn draw_craft(edit frame: Frame, camera: Camera, craft: Craft) {
-  if craft_radius < smallest_radius * camera.meters_per_dot {
+  if is_distant(camera) {
     eighth = full_turn / arrows.size
     arrow = arrows[(craft.heading + eighth / 2) / eighth % arrows.size]
     return mark(edit frame, camera, craft.position, arrow, palette.craft)
   }
 
-  angle = (F64(craft.heading) / 10.0).to_radians()
-  nose = vec2(angle.cos(), angle.sin())
+  nose = craft.nose()
   (x, y) = camera.dot_at(craft.position)
   reach = (craft_radius / camera.meters_per_dot).ceil().to_int_clamped()
   var dots = Dots.new(frame.columns, frame.rows)
@@ -154,11 +207,11 @@ fn draw_craft(edit frame: Frame, camera: Camera, craft: Craft) {
   dots.paint(edit frame)
 }
 
-// A ruler of a round length, at the bottom left.
-fn draw_scale(edit frame: Frame, camera: Camera) {
+// A ruler of a round length.
+fn draw_scale(edit frame: Frame, camera: Camera, row: Int) {
   meters_per_cell = camera.meters_per_dot * F64(dots_across)
   lengths = [1, 2, 5, 10, 20, 50, 100, 200, 500, 1000, 2000, 5000]
   meters = lengths.first_where(length => F64(length) >= 5.0 * meters_per_cell) else return
   cells = (F64(meters) / meters_per_cell).round().to_int_clamped()
-  frame.put(0, frame.rows - 1, "├{"─".repeat(cells - 1)}┤ {meters} m", palette.faint)
+  frame.put(0, row, "├{"─".repeat(cells - 1)}┤ {meters} m", palette.faint)
 }

@@ -61,3 +61,11 @@ test "the plot has room for the whole approach, and marks its pulses" {
   expect rows.size >= 8
   for symbol in ["S", "•", "▶"] { expect frame.text().count(symbol) == 1 }
 }
+
+test "an arrow points at a distant port" {
+  flight = flight_from(Craft { position: vec2(-300.0, 0.0) })
+  var frame = Frame.new((60, 20))
+  draw_flight(edit frame, flight, Forecast.of(flight))
+  expect frame.runs()
+    .any(row => row.any(run => run.text.contains("→") and run.style == palette.port))
+}

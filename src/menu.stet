@@ -54,7 +54,7 @@ fn list_row(title: Str, par: Str, best: Str) -> Text {
 fn preview(app: App) {
   flight = Flight.new(missions.all[app.selected])
   ui.column(width: :fill, () => {
-    ui.canvas((edit frame) => map.draw_flight(edit frame, flight, Forecast.of(flight), 0))
+    ui.canvas((edit frame) => map.draw_flight(edit frame, flight, Forecast.of(flight)))
     ui.separator()
     ui.column(height: :fixed(5), () => ui.text(flight.mission.briefing))
   })

@@ -38,6 +38,12 @@ pub fn Craft.after_pulse(self, thruster: Thruster) -> Craft {
   Craft { ..self, velocity: @velocity + thruster.push, spin: @spin + thruster.twist }
 }
 
+// The direction that the craft points in, with a length of 1.
+pub fn Craft.nose(self) -> Vector {
+  angle = tau * F64(@heading) / F64(full_turn)
+  vec2(angle.cos(), angle.sin())
+}
+
 const sine = lap_rate.sin()
 const cosine = lap_rate.cos()
 

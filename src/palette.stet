@@ -18,3 +18,5 @@ pub const forecast = Style { color: :cyan }
 pub const trail = Style { color: :numbered(241) }
 pub const approach = Style { color: :cyan }
 pub const pulse = Style { color: :numbered(208), bold: true }
+pub const ocean = Style { color: :numbered(25) }
+pub const land = Style { color: :numbered(29) }

@@ -196,3 +196,16 @@ test "a failure stays on its mission, and sets no record" {
   game.press("q\r")
   expect game.app.selected == 0 and game.shows("The last stretch 13 -")
 }
+
+test "a pulse shows a brief puff on the far side, unless the tank is empty" {
+  var game = Game.flying()
+  game.press(right)
+  expect game.shows("* ▶")
+  game.wait(250ms)
+  expect not game.shows("*")
+  game.press(left.repeat(79))
+  expect game.shows("*")
+  game.wait(250ms)
+  game.press(left)
+  expect not game.shows("*")
+}
