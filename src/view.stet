@@ -1,13 +1,30 @@
 // Chooses the screen to show.
+import extra/term_ui as ui
 import ./app { App }
 import ./cockpit
 import ./debrief
 import ./menu
 
+// The least that shows every instrument. On a smaller terminal a flight waits, since nobody should
+// be judged by limits that they can't see.
+const least_columns = 76
+const least_rows = 22
+
 // This runs again after every key or timer, so it changes the state only inside a handler.
 pub fn show(edit app: App) {
+  ui.with_size((columns, rows) => {
+    if columns < least_columns or rows < least_rows { ask_for_room() } else { screen(edit app) }
+  })
+}
+
+fn screen(edit app: App) {
   edit attempt = app.attempt else return menu.show(edit app)
   ending = attempt.flight.ending else return cockpit.show(edit attempt)
   debrief.show(attempt.flight, ending)
   debrief.handle_keys(edit app)
+}
+
+fn ask_for_room() {
+  ui.text("Make the terminal at least {least_columns} by {least_rows} to play, or press q to quit.")
+  if ui.is_pressed(:char('q')) { ui.quit() }
 }

@@ -209,3 +209,47 @@ test "a pulse shows a brief puff on the far side, unless the tank is empty" {
   game.press(left)
   expect not game.shows("*")
 }
+
+test "a flight waits while the terminal is too small" {
+  var game = Game.flying()
+  game.press(" ")
+  game.wait(1s)
+  game.session.resize(each((75, 40), (200, 21)))
+  game.press(right)
+  game.wait(5s)
+  expect game.shows("at least 76 by 22")
+  game.session.resize((80, 24))
+  expect game.shows("0:20 ×20") and game.shows("80 of 80")
+}
+
+test "the smallest terminal cuts nothing off, on any screen" {
+  var game = Game.new((least_columns, least_rows))
+  game.press(down.repeat(each(0..missions.all.size)))
+  for keys in ["", "\r", right.repeat(9) + down.repeat(4), left.repeat(80), "q"] {
+    game.press(keys)
+    expect not game.shows("…")
+  }
+}
+
+type Side = Size where it <= 130
+type Play = key(u8) | wait | resize(Side, Side)
+
+test "no keys or sizes break the game" (mission: u8, plays: List<Play>) {
+  var game = Game.new()
+  game.press(down.repeat(mission % missions.all.size) + "\r+++ ")
+  for play in plays.first_items(30) {
+    match play {
+      :key(choice) => {
+        events = game.session.active_events()
+        game.session.send_event(events[choice % events.size])
+      }
+      :wait => game.wait(100ms)
+      :resize(columns, rows) => game.session.resize((columns, rows))
+    }
+
+    _ = game.frame()
+  }
+
+  game.session.resize((80, 24))
+  expect game.shows("FUEL LEFT") or game.shows("Fuel spent") or game.shows("Choose a mission")
+}
