@@ -15,6 +15,11 @@ pub data Reading {
 pub data Limits { offset_cm: Int, angle_tenths: Int, closing_mm: Int }
 
 pub fn Reading.of(craft: Craft, berth: Berth) -> Reading {
+  // A reading is never kinder than the craft's true offset and closing speed.
+  claim F64(result.offset_cm) >= berth.outward.cross(craft.position - berth.face).abs() * 100.0
+  claim F64(result.closing_mm) >= -berth.outward.dot(craft.velocity) * 1000.0
+  claim result.angle_tenths == angle_between(craft.heading, berth.heading)
+
   offset = berth.outward.cross(craft.position - berth.face).abs()
   closing = -berth.outward.dot(craft.velocity)
   Reading {
@@ -25,6 +30,8 @@ pub fn Reading.of(craft: Craft, berth: Berth) -> Reading {
 }
 
 fn round_up(amount: F64) -> Int {
+  claim F64(result) >= amount
+
   amount.ceil().to_int()
     else panic("a mission ends long before a distance or a speed is this large")
 }

@@ -1,6 +1,4 @@
-// Types into the built program, PROGRAM, on a terminal of its own, and checks what it draws.
-//
-// Keep this to starting, a key or two and quitting. Test whole screens with a ui.Session.
+// Wins the first mission in the built program, PROGRAM, on a terminal of its own.
 import exec
 import net
 import settings
@@ -25,16 +23,19 @@ fn main() {
     input_permit: exec.any_input(),
   }
 
-  // To pass arguments, write "{program} ARG" in place of `program`.
   :started(child) = exec.start(program, options) else panic("it didn't start")
   terminal = Exec.stream(child, :input) else panic("it has no terminal")
   var screen = tui.Pane.new(80, 24, 0)
   wait_for(terminal, edit screen, "Choose a mission")
   terminal.add("\r".bytes)
   wait_for(terminal, edit screen, "PAUSED")
-  terminal.add("+".bytes)
-  wait_for(terminal, edit screen, "×50")
-  terminal.add("qq".bytes)
+  terminal.add(("\x1b[C".repeat(9) + "\x1b[B".repeat(4)).bytes)
+  wait_for(terminal, edit screen, "You dock in 5:54")
+  terminal.add("+++ ".bytes)
+  wait_for(terminal, edit screen, "DOCKED")
+  wait_for(terminal, edit screen, "13 of 80")
+  wait_for(terminal, edit screen, "5:54")
+  terminal.add("q".bytes)
 
   // Read to the end, since it can't end while the terminal's buffer is full.
   while tasks.limit_waits(10s, () => terminal.next()) is not none {}
