@@ -14,3 +14,17 @@
 5. I can't fly through a solar panel, a visitor or the station.
 6. Every mission can be won with the fuel that it gives me.
 7. However a mission ends, I see my approach, the fuel that I spent and my speed at any contact.
+
+## Other rules
+- The flight is in the plane of a 92-minute orbit. The craft collides as a disc of radius 2 m.
+- Position is the offset of the craft's center from the port's axis. Readings are rounded up to the
+  last digit shown, and one that equals its limit is within it.
+- Touching the port while backing away is a bounce. Sideways speed and spin have no limits of their own.
+- "Speed at contact" is the craft's whole speed, so it can be above the closing speed.
+- Touching any other port is a collision. A craft more than 1,000 m from the station is lost.
+- An empty tank doesn't end a mission, since the craft may still coast in.
+- The forecast looks one orbit ahead.
+- A flight starts paused. Within 5 m of the port, the clock runs at no more than 10 times real time.
+- A flight waits while the terminal is too small.
+- Every mission is open from the start. A win within par earns a star, and the least fuel for each
+  mission is remembered until the program ends.
