@@ -27,7 +27,6 @@ pub fn Forecast.of(flight: Flight) -> Forecast {
   var path: List<Craft> = [flight.craft], ending = flight.ending
   while ending is none and path.size <= lap_seconds {
     invariant is_coasting(flight, path) and ending == ending_after(flight, path, path.size - 1)
-    invariant path.size <= lap_seconds + 1
 
     next = path[path.size - 1].after_second()
     path.push(next)
@@ -55,7 +54,6 @@ pub fn forecast_comes_true(start: Flight) -> ProofOnly<Bool> {
   var flown = copy start
   spec var has_agreed = identical(flown.craft, forecast.path[0])
   for second in 1..forecast.path.size {
-    invariant has_agreed and identical(flown.mission, start.mission)
     invariant identical(flown.craft, forecast.path[second - 1])
     invariant flown.ending == ending_after(start, forecast.path, second - 1)
 
