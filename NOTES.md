@@ -24,7 +24,8 @@
 - Touching any other port is a collision. A craft more than 1,000 m from the station is lost.
 - An empty tank doesn't end a mission, since the craft may still coast in.
 - The forecast looks one orbit ahead.
-- A flight starts paused. Within 5 m of the port, the clock runs at no more than 10 times real time.
+- A flight starts paused. The clock runs at no more than 50 times real time within 30 m of the
+  port, and 10 times within 5 m.
 - A flight waits while the terminal is too small.
 - Every mission is open from the start. A win within par earns a star, and the least fuel for each
   mission is remembered until the program ends.

@@ -80,7 +80,7 @@ fn advice(attempt: Attempt) -> Str {
   } else if attempt.pace.is_paused {
     "Tap the thrusters to bend the dotted forecast. Space starts the clock."
   } else if attempt.pace.is_held_back(attempt.flight) {
-    "The clock has slowed down for the last few meters."
+    "The clock has slowed down, since the port is near."
   } else {
     ""
   }

@@ -7,9 +7,9 @@ pub const tick = 50ms
 // Seconds of flight for each real second.
 const speeds = [1, 5, 10, 20, 50, 100, 200]
 
-// Within this many meters of the port, the clock runs no faster than `docking_speed`.
-const docking_range = 5.0
-const docking_speed = 10
+// Within each distance of the port, in meters, the fastest that the clock runs. Otherwise the end
+// of a long coast would be over before the player could react.
+const speed_limits = [(5.0, 10), (30.0, 50)]
 
 type Gear = Int where 0 <= it < speeds.size
 
@@ -27,12 +27,12 @@ pub fn Pace.speed_up(edit self) { @gear = min(@gear + 1, speeds.size - 1) }
 
 pub fn Pace.slow_down(edit self) { @gear = max(@gear - 1, 0) }
 
-pub fn Pace.is_held_back(self, flight: Flight) -> Bool {
-  speeds[@gear] > docking_speed and flight.mission.gap_to_port(flight.craft) < docking_range
-}
+pub fn Pace.is_held_back(self, flight: Flight) -> Bool { @speed(flight) < speeds[@gear] }
 
 pub fn Pace.speed(self, flight: Flight) -> Int {
-  if @is_held_back(flight) { docking_speed } else { speeds[@gear] }
+  gap = flight.mission.gap_to_port(flight.craft)
+  (_, limit) = speed_limits.first_where(((range, _)) => gap < range) else return speeds[@gear]
+  min(speeds[@gear], limit)
 }
 
 // Flies for as long as one tick stands for.

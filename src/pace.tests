@@ -16,8 +16,10 @@ test "the clock runs at the chosen speed, and not at all while it's paused" {
   expect seconds_flown(Pace { gear, is_paused: true }, -60.0) == 0
 }
 
-test "the clock slows down for the last 5 m, but doesn't speed up there" {
-  expect seconds_flown(Pace { gear: 6, is_paused: false }, -31.1) == 200
+test "the clock slows down 30 m from the port and again at 5 m, but doesn't speed up there" {
+  expect seconds_flown(Pace { gear: 6, is_paused: false }, -56.1) == 200
+  expect seconds_flown(Pace { gear: 6, is_paused: false }, -55.9) == 50
+  expect seconds_flown(Pace { gear: 6, is_paused: false }, -31.1) == 50
   expect seconds_flown(Pace { gear: 6, is_paused: false }, -30.9) == 10
   expect seconds_flown(Pace { gear: 0, is_paused: false }, -30.9) == 1
 }
