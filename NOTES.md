@@ -1,9 +1,7 @@
 # Notes
 
 ## Open questions
-- SPEC.md doesn't say which way a thruster pushes once the craft has turned. Here the arrows always
-  push along the screen, so that the orbit is the only thing that bends a path.
-- It doesn't say what follows a touch of the port outside the limits. Here the mission ends.
+None.
 
 ## Rules that must always hold
 1. I dock only if my position, angle and closing speed are all within the limits on the screen. If
@@ -17,6 +15,8 @@
 
 ## Other rules
 - The flight is in the plane of a 92-minute orbit. The craft collides as a disc of radius 2 m.
+- The arrows push along the screen, whichever way the craft points.
+- Touching the port outside the limits ends the mission.
 - Position is the offset of the craft's center from the port's axis. Readings are rounded up to the
   last digit shown, and one that equals its limit is within it.
 - Touching the port while backing away is a bounce. Sideways speed and spin have no limits of their own.
