@@ -16,10 +16,10 @@ fn Game.new(size: (Int, Int) = (80, 24)) -> Game {
   game
 }
 
-// At the start of the first mission.
-fn Game.flying() -> Game {
+// At the start of a mission, by its number on the screen.
+fn Game.flying(mission: Int = 1) -> Game {
   var game = Game.new()
-  game.press("\r")
+  game.press(down.repeat(mission - 1) + "\r")
   game
 }
 
@@ -88,6 +88,54 @@ test "the instruments show the mission's limits, and which are met" {
   game.press(" ")
   game.wait(1500ms)
   expect game.shows("✗ Angle ° 12.0 10.0")
+}
+
+test "each pulse at the port adds exactly 1.0 to the closing speed" {
+  var game = Game.flying()
+  for taps in 1..=80 {
+    game.press(right)
+    mark = if taps <= 12 { "✓" } else { "✗" }
+
+    // The forecast's closing speed, if it has one, is further down.
+    now = game.frame().text().lines().first_where(line => line.contains("Closing"))
+      else panic("it has no closing speed")
+    expect now.words().list().join(" ").ends_with("{mark} Closing cm/s {taps}.0 12.0")
+  }
+}
+
+test "a closing speed that equals its limit is within it" {
+  var game = Game.flying(mission: 6)
+  game.press(right.repeat(6))
+  expect game.shows("✓ Closing cm/s 6.0 6.0")
+  game.press(right)
+  expect game.shows("✗ Closing cm/s 7.0 6.0")
+}
+
+test "opposite pulses leave the craft at rest on the port's axis" {
+  var game = Game.flying(mission: 2)
+  game.press(left.repeat(3) + right)
+  expect game.shows("✗ Closing cm/s -2.0 10.0")
+  game.press(right.repeat(2))
+  expect game.shows("✓ Closing cm/s 0.0 10.0")
+  game.press(" ")
+  game.wait(1s)
+  expect game.shows("✓ Offset m 0.00 1.20") and game.shows("✓ Closing cm/s 0.0 10.0")
+}
+
+test "a craft that keeps its height isn't closing on a port above or below" {
+  var game = Game.flying(mission: each(3, 5))
+  game.press(" ")
+  for _ in 0..100 {
+    game.wait(50ms)
+    expect game.shows("✓ Closing cm/s 0.0")
+  }
+}
+
+test "a closing speed that's really above a tenth rounds up" {
+  var game = Game.flying(mission: 6)
+  game.press("{right.repeat(6)}{down} ")
+  game.wait(50ms)
+  expect game.shows("0:01") and game.shows("✗ Closing cm/s 6.1 6.0")  // It's 6.002.
 }
 
 test "the gauge drops by one for each key, even one that's held, until the tank is empty" {
