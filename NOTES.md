@@ -12,6 +12,8 @@ None.
 5. I can't fly through a solar panel, a visitor or the station.
 6. Every mission can be won with the fuel that it gives me.
 7. However a mission ends, I see my approach, the fuel that I spent and my speed at any contact.
+8. A closing speed reads as its true value rounded up to the tenth, and no higher. One that's exactly
+   a whole number of tenths reads as that number, in whatever order my pulses came.
 
 ## Other rules
 - The flight is in the plane of a 92-minute orbit. The craft collides as a disc of radius 2 m.
@@ -19,6 +21,8 @@ None.
 - Touching the port outside the limits ends the mission.
 - Position is the offset of the craft's center from the port's axis. Readings are rounded up to the
   last digit shown, and one that equals its limit is within it.
+- An excess too small to tell from the arithmetic's own error isn't rounded up. That's 2e-13 cm/s of
+  speed and 1e-12 m of offset for each second flown, counting ten more for the pulses.
 - Touching the port while backing away is a bounce. Sideways speed and spin have no limits of their own.
 - "Speed at contact" is the craft's whole speed, so it can be above the closing speed.
 - Touching any other port is a collision. A craft more than 1,000 m from the station is lost.

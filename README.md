@@ -22,7 +22,9 @@ For a first docking, press Enter, → nine times, ↓ four times, and Space.
 
 ## What's proved
 - A craft docks exactly when it's touching its port and nothing else, and its offset, angle and
-  closing speed are all within the mission's limits. Rounding never makes a reading look smaller.
+  closing speed are all within the mission's limits.
+- The offset and the closing speed read as the flight's own numbers rounded up, and no higher, after
+  a tiny allowance for the error of floats. NOTES.md gives its size.
 - A flight that's left alone is where its forecast says at every second, and ends as it says.
 - Every pulse costs exactly one unit of fuel, nothing else costs any, and an empty tank fires nothing.
 - A flight never goes on after a second that ends with the craft touching something.
@@ -31,6 +33,8 @@ For a first docking, press Enter, → nine times, ↓ four times, and Space.
 - The geometry under those rules: what counts as touching, where each port is, and that no craft is
   fast enough to pass through something within one second.
 - That the motion is that of a real orbit. It's compared with a separate model of Newton's gravity.
+- That the allowance covers that error, so that an exact speed or offset reads as itself. Readings are
+  compared with an exact model, on flights of up to 100 laps.
 - That every mission can be won within its par.
 - The keys, the clock and everything on the screen, including that it shows the limits that are
   applied and draws the dots on the forecast's path.

@@ -14,23 +14,34 @@ pub data Reading {
 // The most that each part of a reading may be.
 pub data Limits { offset_cm: Int, angle_tenths: Int, closing_mm: Int }
 
+// Floats are a little off: six pulses of 0.01 add up to a hair over 0.06, and each second of flight
+// adds an error of its own. Rounding up would turn that into a whole unit, so it's taken off first.
+// These allowances, in cm and mm/s, are about five times the worst errors measured. No fixed one
+// would do, since a long flight's error is more than a short one's least real speed.
+fn offset_error(age: Size) -> F64 { F64(age + 10) * 1e-10 }
+
+fn speed_error(age: Size) -> F64 { F64(age + 10) * 2e-12 }
+
 pub fn Reading.of(craft: Craft, berth: Berth) -> Reading {
-  // A reading is never kinder than the craft's true offset and closing speed.
-  claim F64(result.offset_cm) >= berth.outward.cross(craft.position - berth.face).abs() * 100.0
-  claim F64(result.closing_mm) >= -berth.outward.dot(craft.velocity) * 1000.0
+  spec offset_cm = berth.outward.cross(craft.position - berth.face).abs() * 100.0
+  spec closing_mm = -berth.outward.dot(craft.velocity) * 1000.0
+
+  // A reading is the offset and the closing speed, less the floats' error, rounded up.
+  claim F64(result.offset_cm) == (offset_cm - F64(craft.age + 10) * 1e-10).ceil()
+  claim F64(result.closing_mm) == (closing_mm - F64(craft.age + 10) * 2e-12).ceil()
   claim result.angle_tenths == angle_between(craft.heading, berth.heading)
 
   offset = berth.outward.cross(craft.position - berth.face).abs()
   closing = -berth.outward.dot(craft.velocity)
   Reading {
-    offset_cm: round_up(offset * 100.0),
+    offset_cm: round_up(offset * 100.0 - offset_error(craft.age)),
     angle_tenths: angle_between(craft.heading, berth.heading),
-    closing_mm: round_up(closing * 1000.0),
+    closing_mm: round_up(closing * 1000.0 - speed_error(craft.age)),
   }
 }
 
 fn round_up(amount: F64) -> Int {
-  claim F64(result) >= amount
+  claim F64(result) == amount.ceil()
 
   amount.ceil().to_int()
     else panic("a mission ends long before a distance or a speed is this large")

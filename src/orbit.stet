@@ -22,6 +22,7 @@ pub data Craft {
   velocity: Vector = vec2(0.0, 0.0),
   heading: Heading = 0,
   spin: Int = 0,  // the change in heading each second
+  age: Size = 0,  // the seconds flown, each of which adds a little error to the floats
 }
 
 // What one pulse adds to the velocity and to the spin.
@@ -65,6 +66,7 @@ pub fn Craft.after_second(self) -> Craft {
     ),
     heading: (@heading + @spin).floor_mod(full_turn),
     spin: @spin,
+    age: @age + 1,
   }
 }
 

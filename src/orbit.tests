@@ -7,7 +7,7 @@ fn coasted(start: Craft, seconds: Int) -> Craft {
 const behind = Craft { position: vec2(-100.0, 0.0) }
 
 test "a craft at rest on the station's own orbit stays there" {
-  expect coasted(behind, lap_seconds) == behind
+  expect coasted(behind, lap_seconds) == Craft { ..behind, age: lap_seconds }
 }
 
 test "higher craft fall behind and lower ones pull ahead" {
