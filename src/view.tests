@@ -164,8 +164,8 @@ test "the forecast says in words what coasting comes to" {
 test "every ending shows the plot, the fuel spent and the speed at contact" {
   (keys, verdict, fuel, speed) = each(
     (right.repeat(9) + down.repeat(4), "DOCKED", 13, "9.9 cm/s"),
-    (right.repeat(60), "BOUNCED OFF", 60, "60.0 cm/s"),
-    (right.repeat(12), "COLLISION", 12, "12.6 cm/s"),
+    (right.repeat(60), "BOUNCED OFF", 60, "60.1 cm/s"),
+    (right.repeat(12), "COLLISION", 12, "12.7 cm/s"),
     (left.repeat(30), "LOST", 30, "no contact"),
     ("{up}q", "CALLED OFF", 1, "no contact"),
   )
@@ -176,6 +176,36 @@ test "every ending shows the plot, the fuel spent and the speed at contact" {
   expect game.shows("Speed at contact {speed}")
   expect game.shows("Fuel spent over time") and game.shows("Speed, up to")
   expect game.frame().runs().any(row => row.any(run => run.text == "S"))
+}
+
+test "the speed at contact and the top speed round up, as the closing speed does" {
+  (keys, texts) = each(
+    (
+      right.repeat(33) + down.repeat(7),
+      ["BOUNCED OFF", "1:45", "Closing cm/s 33.8", "contact 33.8 cm/s", "up to 33.8 cm/s"],
+    ),
+    (
+      right.repeat(12),
+      ["COLLISION", "a solar panel", "6:21", "contact 12.7 cm/s", "up to 12.7 cm/s"],
+    ),
+    (right.repeat(60), ["BOUNCED OFF", "0:58", "60 of 80", "contact 60.1 cm/s", "up to 60.1 cm/s"]),
+    (
+      right.repeat(9) + down.repeat(4),
+      ["DOCKED", "5:54", "Offset m 1.12", "Closing cm/s 9.3", "contact 9.9 cm/s"],
+    ),
+  )
+  var game = Game.flying()
+  game.press(keys)
+  game.coast_to_end()
+  for text in texts { expect game.shows(text) }
+}
+
+test "a top speed that's a whole number of tenths reads as that number" {
+  (keys, speed) =
+    each((right.repeat(6), "6.0"), (right.repeat(6) + up.repeat(8), "10.0"), ("", "0.0"))
+  var game = Game.flying()
+  game.press("{keys}q")
+  expect game.shows("Speed, up to {speed} cm/s")
 }
 
 test "a bounce shows which limit was broken" {
