@@ -14,6 +14,7 @@ None.
 7. However a mission ends, I see my approach, the fuel that I spent and my speed at any contact.
 8. A closing speed reads as its true value rounded up to the tenth, and no higher. One that's exactly
    a whole number of tenths reads as that number, in whatever order my pulses came.
+9. The speed at contact never reads lower than the closing speed beside it.
 
 ## Other rules
 - The flight is in the plane of a 92-minute orbit. The craft collides as a disc of radius 2 m.
@@ -24,7 +25,9 @@ None.
 - An excess too small to tell from the arithmetic's own error isn't rounded up. That's 2e-13 cm/s of
   speed and 1e-12 m of offset for each second flown, counting ten more for the pulses.
 - Touching the port while backing away is a bounce. Sideways speed and spin have no limits of their own.
-- "Speed at contact" is the craft's whole speed, so it can be above the closing speed.
+- "Speed at contact" is the craft's whole speed, so it can be above the closing speed. It's rounded up
+  to the tenth at every kind of contact, as is the top speed in the speed chart's title. The "Moving"
+  lines are rounded to the nearest tenth.
 - Touching any other port is a collision. A craft more than 1,000 m from the station is lost.
 - An empty tank doesn't end a mission, since the craft may still coast in.
 - The forecast looks one orbit ahead.

@@ -35,6 +35,7 @@ For a first docking, press Enter, → nine times, ↓ four times, and Space.
 - That the motion is that of a real orbit. It's compared with a separate model of Newton's gravity.
 - That the allowance covers that error, so that an exact speed or offset reads as itself. Readings are
   compared with an exact model, on flights of up to 100 laps.
+- That the speed at contact and the top speed are rounded up, and never read below the closing speed.
 - That every mission can be won within its par.
 - The keys, the clock and everything on the screen, including that it shows the limits that are
   applied and draws the dots on the forecast's path.

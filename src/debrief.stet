@@ -4,7 +4,8 @@ import extra/term_ui as ui
 import extra/tui { Run }
 import ./app { App }
 import ./chart
-import ./flight { Flight }
+import ./docking
+import ./flight { Flight, TrackPoint }
 import ./instruments { figure }
 import ./map
 import ./missions { Ending, radar_range }
@@ -50,7 +51,7 @@ fn report(flight: Flight, ending: Ending) {
     is_par = ending is :docked(_) and flight.pulses.size <= flight.mission.par
     figure("Par", if is_par { "★ {flight.mission.par}" } else { "{flight.mission.par}" })
     figure("Speed at contact", match ending {
-      :docked(_) | :bounced(_) | :hit(_) => units.speed(flight.craft.velocity.length())
+      :docked(_) | :bounced(_) | :hit(_) => speed_at(flight.track_point())
       :lost | :called_off => "no contact"
     })
 
@@ -72,9 +73,14 @@ fn fuel_chart(flight: Flight) {
 fn speed_chart(flight: Flight) {
   track = flight.track + [flight.track_point()]
   fastest = track.max_by(point => point.speed) else panic("it has the last point at least")
-  title = "Speed, up to {units.speed(fastest.speed)}"
+  title = "Speed, up to {speed_at(fastest)}"
   points: List<(Int, F64)> = track.map(point => (point.second, point.speed))
   ui.canvas((edit frame) => chart.draw(edit frame, title, points, palette.approach))
+}
+
+// Rounded up as the closing speed is, so that the whole never reads lower than that part of it.
+fn speed_at(point: TrackPoint) -> Text {
+  "{units.decimal(docking.speed_mm(point.speed, point.second), 1)} cm/s"
 }
 
 fn describe(ending: Ending) -> (Str, Text) {

@@ -36,8 +36,13 @@ pub fn Reading.of(craft: Craft, berth: Berth) -> Reading {
   Reading {
     offset_cm: round_up(offset * 100.0 - offset_error(craft.age)),
     angle_tenths: angle_between(craft.heading, berth.heading),
-    closing_mm: round_up(closing * 1000.0 - speed_error(craft.age)),
+    closing_mm: speed_mm(closing, craft.age),
   }
+}
+
+// How a speed reads, whether it's the closing speed or the whole speed that's shown beside it.
+pub fn speed_mm(meters_per_second: F64, age: Size) -> Int {
+  round_up(meters_per_second * 1000.0 - speed_error(age))
 }
 
 fn round_up(amount: F64) -> Int {

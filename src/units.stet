@@ -23,6 +23,7 @@ pub fn distance(meters: F64) -> Text { "{meters.to_fixed(if meters < 100.0 { 1 }
 
 expect distance(12.34) == "12.3 m" and distance(123.4) == "123 m"
 
+// To the nearest tenth. A speed that goes with the closing speed needs `docking.speed_mm` instead.
 pub fn speed(meters_per_second: F64) -> Text { "{(meters_per_second * 100.0).to_fixed(1)} cm/s" }
 
 expect speed(0.0512) == "5.1 cm/s"
