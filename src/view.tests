@@ -1,7 +1,10 @@
 // A Session runs the view with no terminal.
 import extra/term_ui as ui
 import extra/tui { Frame }
+import ./flight { Flight }
 import ./missions
+import ./orbit { Thruster }
+import ./solutions { solutions }
 
 const up = "\x1b[A"
 const down = "\x1b[B"
@@ -50,11 +53,39 @@ fn Game.coast_to_end(edit self) {
   while not @shows("Your approach") { @wait(500ms) }
 }
 
+fn Game.flight(self) -> Flight { @app.attempt?.flight else panic("it isn't flying") }
+
+table key_of(thruster: Thruster) -> Str {
+  :ahead      => right
+  :back       => left
+  :up         => up
+  :down       => down
+  :turn_left  => "a"
+  :turn_right => "d"
+}
+
+// Runs a paused clock, and pauses it again at exactly this second. A tick is at most ten seconds at
+// the fastest speed, and at most one at three speeds below that.
+fn Game.coast_to(edit self, second: Int) {
+  @press("++++++ ")
+  while @flight().seconds + 10 <= second and @flight().ending is none { @wait(50ms) }
+  @press("---")
+  while @flight().seconds < second and @flight().ending is none { @wait(50ms) }
+  @press(" ")
+}
+
+// Each burn is a second, a thruster and how many pulses.
+fn Game.fly(edit self, burns: [(Int, Thruster, Int)]) {
+  for (second, thruster, pulses) in burns {
+    @coast_to(second)
+    @press(key_of(thruster).repeat(pulses))
+  }
+}
+
 test "each thruster key fires its own pulse" {
   var game = Game.flying()
   game.press("{right}{left}{up}{down}ad")
-  attempt = game.app.attempt else panic("it isn't flying")
-  expect attempt.flight.pulses.map(pulse => pulse.thruster)
+  expect game.flight().pulses.map(pulse => pulse.thruster)
     == [:ahead, :back, :up, :down, :turn_left, :turn_right]
 }
 
@@ -246,6 +277,22 @@ test "each mission can be chosen, and shows its briefing, its fuel and its own l
       line.contains(name) and line.trim_end().ends_with(" {limits[row]}")
     })
   }
+}
+
+test "every mission can be won through the keys, with a star" {
+  index = each(0..missions.all.size)
+  mission = missions.all[index]
+  spent = solutions[index].sum(((_, _, pulses)) => pulses)
+  var game = Game.flying(mission: index + 1)
+  game.fly(solutions[index])
+  game.coast_to_end()
+  expect game.shows("DOCKED") and not game.shows("✗")
+  expect game.shows("Fuel spent {spent} of {mission.fuel}") and game.shows("Par ★ {mission.par}")
+
+  // The last mission has no next one to move on to.
+  game.press("\r")
+  expect game.shows("{mission.title} {mission.par} ★ {spent}")
+  expect game.app.best.size == 1 and game.app.selected == min(index + 1, missions.all.size - 1)
 }
 
 fn Game.win_first_mission(edit self, wasted_pairs: Int) {
