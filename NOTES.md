@@ -1,7 +1,9 @@
 # Notes
 
 ## Open questions
-None.
+- Backing away at under 0.1 cm/s rounds up to zero (rule 8), which looked within the limits (rule 1),
+  yet a touch while backing away is a bounce. To keep all three, it now reads "-0.0" with a ✗, and
+  bounces. It used to dock. Should so slight a retreat dock after all?
 
 ## Rules that must always hold
 1. I dock only if my position, angle and closing speed are all within the limits on the screen. If
@@ -24,7 +26,9 @@ None.
   last digit shown, and one that equals its limit is within it.
 - An excess too small to tell from the arithmetic's own error isn't rounded up. That's 2e-13 cm/s of
   speed and 1e-12 m of offset for each second flown, counting ten more for the pulses.
-- Touching the port while backing away is a bounce. Sideways speed and spin have no limits of their own.
+- Touching the port while backing away is a bounce, however slow the retreat is, and the closing speed
+  then has a minus sign, even at "-0.0". The same allowance for error applies, so a craft at rest isn't
+  backing away. Sideways speed and spin have no limits of their own.
 - "Speed at contact" is the craft's whole speed, so it can be above the closing speed. It's rounded up
   to the tenth at every kind of contact, as is the top speed in the speed chart's title. The "Moving"
   lines are rounded to the nearest tenth.

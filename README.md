@@ -22,7 +22,7 @@ For a first docking, press Enter, → nine times, ↓ four times, and Space.
 
 ## What's proved
 - A craft docks exactly when it's touching its port and nothing else, and its offset, angle and
-  closing speed are all within the mission's limits.
+  closing speed are all within the mission's limits, and it isn't backing away.
 - The offset and the closing speed read as the flight's own numbers rounded up, and no higher, after
   a tiny allowance for the error of floats. NOTES.md gives its size.
 - A flight that's left alone is where its forecast says at every second, and ends as it says.

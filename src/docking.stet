@@ -6,9 +6,10 @@ import ./orbit { Craft, Heading, full_turn }
 import ./station { Berth }
 
 pub data Reading {
-  offset_cm: Int,     // from the port's axis
+  offset_cm: Int,  // from the port's axis
   angle_tenths: Int,  // between the craft's nose and that axis
-  closing_mm: Int,    // each second along the axis, and negative when backing away
+  closing_mm: Int,  // each second along the axis, and negative when backing away at 1 mm/s or more
+  is_backing_away: Bool = false,  // however slowly, so even if `closing_mm` has rounded up to 0
 }
 
 // The most that each part of a reading may be.
@@ -29,6 +30,7 @@ pub fn Reading.of(craft: Craft, berth: Berth) -> Reading {
   // A reading is the offset and the closing speed, less the floats' error, rounded up.
   claim F64(result.offset_cm) == (offset_cm - F64(craft.age + 10) * 1e-10).ceil()
   claim F64(result.closing_mm) == (closing_mm - F64(craft.age + 10) * 2e-12).ceil()
+  claim result.is_backing_away == (closing_mm < -(F64(craft.age + 10) * 2e-12))
   claim result.angle_tenths == angle_between(craft.heading, berth.heading)
 
   offset = berth.outward.cross(craft.position - berth.face).abs()
@@ -37,6 +39,7 @@ pub fn Reading.of(craft: Craft, berth: Berth) -> Reading {
     offset_cm: round_up(offset * 100.0 - offset_error(craft.age)),
     angle_tenths: angle_between(craft.heading, berth.heading),
     closing_mm: speed_mm(closing, craft.age),
+    is_backing_away: closing * 1000.0 < -speed_error(craft.age),
   }
 }
 
@@ -66,7 +69,7 @@ pub fn Limits.allows_offset(self, reading: Reading) -> Bool { reading.offset_cm 
 pub fn Limits.allows_angle(self, reading: Reading) -> Bool { reading.angle_tenths <= @angle_tenths }
 
 pub fn Limits.allows_closing(self, reading: Reading) -> Bool {
-  0 <= reading.closing_mm <= @closing_mm
+  not reading.is_backing_away and 0 <= reading.closing_mm <= @closing_mm
 }
 
 pub fn Limits.allows(self, reading: Reading) -> Bool {

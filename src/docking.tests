@@ -31,9 +31,12 @@ test "a reading may be at every limit, but not past any one" {
   expect not limits.allows(Reading { ..edge, closing_mm: 81 })
 }
 
-test "a craft that scrapes the port while backing away doesn't dock" {
-  craft = Craft { position: vec2(-26.0, 0.0), velocity: vec2(-0.5, 0.0) }
-  expect not limits.allows(Reading.of(craft, :rear))
+test "a craft that scrapes the port while backing away doesn't dock, however slowly it goes" {
+  berth = each(Berth.all)
+  still = Craft { position: berth.face + berth.outward * 2.0, heading: berth.heading }
+  backing = Craft { ..still, velocity: berth.outward * each(0.5, 0.001, 0.000999, 1e-6, 1e-12) }
+  expect limits.allows(Reading.of(still, berth))
+  expect not limits.allows(Reading.of(backing, berth))
 }
 
 // An exact model of what pulses add to a craft's motion. After whole quarters of a lap every sine
@@ -72,6 +75,8 @@ fn expect_exact_reading(flight: Flight) {
     :top => -motion.up
     :bottom => motion.up
   }
+
+  expect reading.is_backing_away == (reading.closing_mm < 0)
 
   // Those for the rear and front ports also start on that axis.
   if berth is :rear | :front {
@@ -115,7 +120,7 @@ test "readings are still exact after the longest coasts" {
 }
 
 // Pulses a second apart that all but cancel. The true speeds are 2.6e-5, 3e-8 and 1e-10 mm/s.
-test "the least real closing speed still rounds up" {
+test "the least real closing speed still rounds up, and the least retreat still counts" {
   burns: List<List<(Thruster, Int)>> = [
     [(:back, 1), (:ahead, 1)],
     [(:up, 1), (:down, 2), (:up, 1)],
@@ -128,4 +133,7 @@ test "the least real closing speed still rounds up" {
   }
 
   expect Reading.of(craft, :rear).closing_mm == 1
+
+  // The front port faces the other way.
+  expect Reading.of(craft, :front).closing_mm == 0 and Reading.of(craft, :front).is_backing_away
 }

@@ -60,20 +60,29 @@ fn direction(rate: F64, positive: Str, negative: Str, neither: Str) -> Str {
 
 // Each part of a reading beside its limit, with a mark for whether it's within it.
 pub fn checklist(title: Str, reading: Reading, limits: Limits) {
+  offset = units.decimal(reading.offset_cm, 2)
+  angle = units.decimal(reading.angle_tenths, 1)
+  closing = closing_text(reading)
   ui.column(() => {
     figure(title, "limit", palette.heading)
-    check("Offset m", reading.offset_cm, limits.offset_cm, 2, limits.allows_offset(reading))
-    check("Angle °", reading.angle_tenths, limits.angle_tenths, 1, limits.allows_angle(reading))
-    check("Closing cm/s", reading.closing_mm, limits.closing_mm, 1, limits.allows_closing(reading))
+    check("Offset m", offset, limits.offset_cm, 2, limits.allows_offset(reading))
+    check("Angle °", angle, limits.angle_tenths, 1, limits.allows_angle(reading))
+    check("Closing cm/s", closing, limits.closing_mm, 1, limits.allows_closing(reading))
   })
 }
 
-fn check(name: Str, amount: Int, limit: Int, places: Int, is_allowed: Bool) {
+// A craft that's backing away keeps its minus sign, even when its speed rounds up to zero.
+fn closing_text(reading: Reading) -> Text {
+  sign = if reading.is_backing_away and reading.closing_mm == 0 { "-" } else { "" }
+  sign + units.decimal(reading.closing_mm, 1)
+}
+
+fn check(name: Str, amount: Str, limit: Int, places: Int, is_allowed: Bool) {
   (mark, style) = if is_allowed { ("✓", palette.good) } else { ("✗", palette.bad) }
   ui.styled_text([
     Run { text: mark, style },
     Run { text: " {name.pad_end(12)}" },
-    Run { text: units.decimal(amount, places).pad_start(8), style },
+    Run { text: amount.pad_start(8), style },
     Run { text: units.decimal(limit, places).pad_start(6) },
   ])
 }

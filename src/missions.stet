@@ -41,7 +41,8 @@ pub fn Mission.ending_at(self, craft: Craft) -> Ending? {
       and @berth.collar().touches_craft(craft.position)
       and measured.offset_cm <= @limits.offset_cm
       and measured.angle_tenths <= @limits.angle_tenths
-      and 0 <= measured.closing_mm <= @limits.closing_mm)
+      and 0 <= measured.closing_mm <= @limits.closing_mm
+      and not measured.is_backing_away)
   claim if result is some(:docked(reading) | :bounced(reading)) { reading == measured }
 
   // No craft flies on while it's touching something.

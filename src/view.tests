@@ -246,6 +246,17 @@ test "a bounce shows which limit was broken" {
   expect game.shows("✗ Offset m 1.44 1.20") and game.shows("✓ Closing cm/s 8.4 12.0")
 }
 
+// The craft brakes short of the port, and slides along its face until it grazes it.
+test "touching the port while backing away at under 1 mm/s is a bounce, and the screen says why" {
+  var game = Game.flying()
+  game.fly([(0, :ahead, 16), (0, :down, 11), (182, :back, 16), (182, :up, 18)])
+  expect game.shows("You bounce off in 1:40")
+  game.coast_to_end()
+  expect -0.001 < game.flight().craft.velocity.x < -0.00001
+  expect game.shows("BOUNCED OFF") and game.shows("✗ Closing cm/s -0.0 12.0")
+  expect game.shows("✓ Offset m") and game.shows("✓ Angle °")
+}
+
 test "late taps leave the plot alone, and r starts afresh" {
   var game = Game.flying()
   game.press("{up}+ q")
