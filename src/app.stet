@@ -17,6 +17,8 @@ pub type Attempt {
 }
 
 pub fn Attempt.fire(edit self, thruster: Thruster) {
+  claim @flight.is_after_firing(old @flight, thruster) and identical(@pace, old @pace)
+
   if @flight.fuel > 0 { @puff_left = puff_time }
   @flight.fire(thruster)
 }
@@ -30,9 +32,15 @@ pub fn Attempt.tick(edit self) {
   @pace.advance(edit @flight)
 }
 
-pub fn Attempt.give_up(edit self) { @flight.call_off() }
+pub fn Attempt.give_up(edit self) {
+  claim @flight.is_after_giving_up(old @flight)
+
+  @flight.call_off()
+}
 
 pub fn Attempt.zoom_by(edit self, steps: Int) {
+  claim identical(self, Attempt { ..old self, zoom: @zoom })
+
   if Zoom.of(@zoom + steps) is some(zoom) { @zoom = zoom }
 }
 

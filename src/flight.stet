@@ -20,20 +20,37 @@ pub type Flight {
 }
   // Every unit that has left the tank is one pulse.
   claim @fuel + @pulses.size == @mission.fuel
-  // A docking is never recorded unless the craft, as it is now, meets the mission's rule for one.
-  claim if @ending is some(:docked(_)) { @mission.ending_at(@craft) == @ending }
+  // The flight's clock is the craft's age, so all speeds are read with the same allowance.
+  claim @seconds == @craft.age
+  // Unless the player gave up, no ending is recorded but the mission's own for the craft as it is.
+  claim if @ending is some(ending) and ending is not :called_off {
+    @mission.ending_at(@craft) == @ending
+  }
 
 pub fn Flight.new(take mission: Mission) -> Flight {
+  claim identical(result.mission, old mission) and identical(result.craft, (old mission).start)
+  claim result.pulses.is_empty() and result.track.is_empty() and result.ending is none
+
   Flight { craft: mission.start, fuel: mission.fuel, mission }
+}
+
+// Whether this is what a flight becomes when the player asks for one pulse. The pulse costs one
+// unit, pushes the craft and is recorded. It takes no time and ends nothing.
+pub spec fn Flight.is_after_firing(self, before: Flight, thruster: Thruster) -> Bool {
+  if before.fuel == 0 or before.ending is not none { return identical(self, before) }
+  pulse = Pulse { thruster, second: before.seconds, position: before.craft.position }
+  @fuel == before.fuel - 1
+    and identical(@craft, before.craft.after_pulse(thruster))
+    and identical(@pulses, before.pulses + [pulse])
+    and @ending is none
+    and @seconds == before.seconds
+    and identical(@mission, before.mission)
+    and identical(@track, before.track)
 }
 
 // Fires one pulse, unless the tank is empty or the mission is over.
 pub fn Flight.fire(edit self, thruster: Thruster) {
-  claim if old @fuel > 0 and old @ending is none {
-    @fuel == old @fuel - 1 and identical(@craft, (old @craft).after_pulse(thruster))
-  } else {
-    identical(self, old self)
-  }
+  claim @is_after_firing(old self, thruster)
 
   if @fuel == 0 or @ending is not none { return }
   @fuel -= 1
@@ -43,9 +60,11 @@ pub fn Flight.fire(edit self, thruster: Thruster) {
 
 // Flies on for one second, unless the mission is over.
 pub fn Flight.step(edit self) {
-  claim @fuel == old @fuel and identical(@mission, old @mission)
+  claim @fuel == old @fuel and identical(@pulses, old @pulses) and identical(@mission, old @mission)
   claim if old @ending is none {
-    identical(@craft, (old @craft).after_second()) and @ending == @mission.ending_at(@craft)
+    @seconds == old @seconds + 1
+      and identical(@craft, (old @craft).after_second())
+      and @ending == @mission.ending_at(@craft)
   } else {
     identical(self, old self)
   }
@@ -64,8 +83,14 @@ pub fn Flight.track_point(self) -> TrackPoint {
   TrackPoint { second: @seconds, position: @craft.position, speed: @craft.velocity.length() }
 }
 
+// Whether this is what a flight becomes when the player gives up. An earlier ending stands.
+pub spec fn Flight.is_after_giving_up(self, before: Flight) -> Bool {
+  if before.ending is not none { return identical(self, before) }
+  identical(self, Flight { ..before, ending: :called_off })
+}
+
 pub fn Flight.call_off(edit self) {
-  claim @fuel == old @fuel
+  claim @is_after_giving_up(old self)
 
   if @ending is none { @ending = :called_off }
 }

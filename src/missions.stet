@@ -16,7 +16,7 @@ pub data Mission {
   limits: Limits,
   fuel: Size,
   par: Size,  // the fuel that a good flight spends
-}
+} where start.age == 0
 
 pub type Ending =
   | docked(Reading)

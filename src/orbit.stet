@@ -36,6 +36,9 @@ pub table Thruster | push: Vector     | twist: Int {
 }
 
 pub fn Craft.after_pulse(self, thruster: Thruster) -> Craft {
+  // A pulse changes how the craft is moving, and not where it is or how it points.
+  claim identical(result, Craft { ..self, velocity: result.velocity, spin: result.spin })
+
   Craft { ..self, velocity: @velocity + thruster.push, spin: @spin + thruster.twist }
 }
 
