@@ -1,6 +1,7 @@
 // The state of the game, and what the player can do to it. It knows nothing about the screen.
 import ./camera { Zoom }
 import ./flight { Flight }
+import ./forecast { Forecast }
 import ./missions
 import ./orbit { Thruster }
 import ./pace { Pace }
@@ -28,6 +29,8 @@ pub fn Attempt.puff(self) -> Thruster? {
 }
 
 pub fn Attempt.tick(edit self) {
+  claim @flight.has_coasted_from(old @flight)
+
   if @puff_left > 0s { @puff_left -= pace.tick }
   @pace.advance(edit @flight)
 }
@@ -42,6 +45,25 @@ pub fn Attempt.zoom_by(edit self, steps: Int) {
   claim identical(self, Attempt { ..old self, zoom: @zoom })
 
   if Zoom.of(@zoom + steps) is some(zoom) { @zoom = zoom }
+}
+
+// Takes one tick at each of these paces, which may be paused or at any speed. The claim is that the
+// flight is then where the forecast from before the first tick says, and has ended as it says.
+pub fn clock_follows_forecast(start: Attempt, paces: [Pace]) -> ProofOnly<Bool> {
+  claim result
+
+  foreseen = Forecast.of(start.flight)
+  var attempt = copy start
+  for chosen in paces {
+    invariant attempt.flight.has_coasted_from(start.flight)
+
+    spec before = attempt.flight
+    attempt.pace = chosen
+    attempt.tick()
+    proof flight.coasts_join(start.flight, before, attempt.flight)
+  }
+
+  proof_only(foreseen.foresees(start.flight, attempt.flight))
 }
 
 pub type App {

@@ -78,6 +78,51 @@ pub fn Flight.step(edit self) {
   @ending = @mission.ending_at(@craft)
 }
 
+// The ending that this flight has if it's left alone for this many seconds, and lasts that long.
+pub spec fn Flight.ending_after(self, seconds: Int) -> Ending? {
+  if seconds <= 0 { @ending } else { @mission.ending_at(@craft.after_seconds(seconds)) }
+}
+
+// Whether this is what an earlier flight becomes when it's left alone. It has taken one step for
+// each second on its clock, passed no ending on the way, and spent nothing.
+pub spec fn Flight.has_coasted_from(self, earlier: Flight) -> Bool {
+  flown = @seconds - earlier.seconds
+  flown >= 0
+    and identical(@craft, earlier.craft.after_seconds(flown))
+    and @ending == earlier.ending_after(flown)
+    and @fuel == earlier.fuel
+    and identical(@pulses, earlier.pulses)
+    and identical(@mission, earlier.mission)
+    and every second in 0..flown { earlier.ending_after(second) is none }
+}
+
+// Two coasts in a row are one longer coast, so it doesn't matter how the ticks divide it up.
+pub proof fn coasts_join(first: Flight, second: Flight, third: Flight) {
+  require second.has_coasted_from(first), third.has_coasted_from(second)
+
+  claim third.has_coasted_from(first)
+
+  spec earlier = second.seconds - first.seconds
+  prove every later in 0..=third.seconds - second.seconds {
+    identical(second.craft.after_seconds(later), first.craft.after_seconds(earlier + later))
+  }
+
+  prove every at in earlier..=third.seconds - first.seconds {
+    first.ending_after(at) == second.ending_after(at - earlier)
+  }
+}
+
+// Two coasts from one start are in the same place at the same second, and end at the same second.
+pub proof fn coasts_agree(start: Flight, one: Flight, other: Flight) {
+  require one.has_coasted_from(start), other.has_coasted_from(start)
+
+  claim if one.seconds == other.seconds {
+    identical(one.craft, other.craft) and one.ending == other.ending
+  }
+
+  claim if one.ending is not none { other.seconds <= one.seconds }
+}
+
 // The craft as it is now, which the track doesn't have yet.
 pub fn Flight.track_point(self) -> TrackPoint {
   TrackPoint { second: @seconds, position: @craft.position, speed: @craft.velocity.length() }

@@ -6,27 +6,25 @@ import ./orbit { Craft, Vector, lap_seconds }
 // `path` has the craft now and after each second, for a lap or until `ending`.
 pub data Forecast { path: List<Craft>, ending: Ending? }
 
-// The ending that a flight has after coasting along the path for this many seconds.
-spec fn ending_after(flight: Flight, path: [Craft], seconds: Int) -> Ending? {
-  if 0 < seconds < path.size { flight.mission.ending_at(path[seconds]) } else { flight.ending }
+// Whether the path is the flight's own when it's left alone, and passes no ending before its last.
+spec fn is_coasting(flight: Flight, path: [Craft]) -> Bool {
+  path.size >= 1
+    and every second in 0..path.size { identical(path[second], flight.craft.after_seconds(second)) }
+    and every second in 0..path.size - 1 { flight.ending_after(second) is none }
 }
 
-// Whether each craft on the path follows from the one before, which hadn't ended the flight.
-spec fn is_coasting(flight: Flight, path: [Craft]) -> Bool {
-  path.size >= 1 and identical(path[0], flight.craft) and every second in 1..path.size {
-    identical(path[second], path[second - 1].after_second())
-      and ending_after(flight, path, second - 1) is none
-  }
+pub spec fn Forecast.is_of(self, flight: Flight) -> Bool {
+  is_coasting(flight, @path)
+    and @ending == flight.ending_after(@path.size - 1)
+    and (@ending is not none or @path.size == lap_seconds + 1)
 }
 
 pub fn Forecast.of(flight: Flight) -> Forecast {
-  claim is_coasting(flight, result.path)
-  claim result.ending == ending_after(flight, result.path, result.path.size - 1)
-  claim result.ending is not none or result.path.size == lap_seconds + 1
+  claim result.is_of(flight)
 
   var path: List<Craft> = [flight.craft], ending = flight.ending
   while ending is none and path.size <= lap_seconds {
-    invariant is_coasting(flight, path) and ending == ending_after(flight, path, path.size - 1)
+    invariant is_coasting(flight, path) and ending == flight.ending_after(path.size - 1)
 
     next = path[path.size - 1].after_second()
     path.push(next)
@@ -34,6 +32,16 @@ pub fn Forecast.of(flight: Flight) -> Forecast {
   }
 
   Forecast { path, ending }
+}
+
+// Whether a flight is at its second on the forecast of `start`, with the ending that's foreseen
+// there. It can only be past the end of a forecast that stops for no reason but a full lap.
+pub spec fn Forecast.foresees(self, start: Flight, later: Flight) -> Bool {
+  flown = later.seconds - start.seconds
+  if flown >= @path.size { return @ending is none and flown > lap_seconds }
+  flown >= 0
+    and identical(later.craft, @path[flown])
+    and later.ending == if flown == @path.size - 1 { @ending } else { none }
 }
 
 // How far it looks ahead.
@@ -54,8 +62,7 @@ pub fn forecast_comes_true(start: Flight) -> ProofOnly<Bool> {
   var flown = copy start
   spec var has_agreed = identical(flown.craft, forecast.path[0])
   for second in 1..forecast.path.size {
-    invariant identical(flown.craft, forecast.path[second - 1])
-    invariant flown.ending == ending_after(start, forecast.path, second - 1)
+    invariant flown.has_coasted_from(start) and flown.seconds == start.seconds + second - 1
 
     flown.step()
     spec has_agreed = has_agreed and identical(flown.craft, forecast.path[second])

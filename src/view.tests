@@ -101,6 +101,23 @@ test "a flight waits for Space, and then runs at the speed on the screen" {
   expect game.shows("1:10 ×50")
 }
 
+test "the clock's speed, pauses and the zoom leave a flight and its plot the same" (
+  mission: u8,
+  choices: [u8],
+) {
+  index = mission % missions.all.size
+  var game = Game.flying(mission: index + 1), steady = Flight.new(missions.all[index])
+  game.press("{right}{down}a ")
+  for choice in choices.first_items(30) {
+    game.press(["+", "++++", "-", " ", "z", "x"][choice % 6])
+    game.wait(100ms)
+  }
+
+  for thruster in [Thruster.ahead, :down, :turn_left] { steady.fire(thruster) }
+  for _ in 0..game.flight().seconds { steady.step() }
+  expect game.flight() == steady
+}
+
 test "z and x zoom the map" {
   var game = Game.flying()
   expect game.shows("┤ 10 m")
