@@ -4,7 +4,6 @@ import extra/term_ui as ui
 import extra/tui { Run }
 import ./app { App }
 import ./chart
-import ./docking
 import ./flight { Flight, TrackPoint }
 import ./instruments { figure }
 import ./map
@@ -78,10 +77,7 @@ fn speed_chart(flight: Flight) {
   ui.canvas((edit frame) => chart.draw(edit frame, title, points, palette.approach))
 }
 
-// Rounded up as the closing speed is, so that the whole never reads lower than that part of it.
-fn speed_at(point: TrackPoint) -> Text {
-  "{units.decimal(docking.speed_mm(point.speed, point.second), 1)} cm/s"
-}
+fn speed_at(point: TrackPoint) -> Text { "{units.decimal(point.speed_mm(), 1)} cm/s" }
 
 fn describe(ending: Ending) -> (Str, Text) {
   match ending {

@@ -45,7 +45,33 @@ pub fn Reading.of(craft: Craft, berth: Berth) -> Reading {
 
 // How a speed reads, whether it's the closing speed or the whole speed that's shown beside it.
 pub fn speed_mm(meters_per_second: F64, age: Size) -> Int {
+  claim F64(result) == (meters_per_second * 1000.0 - F64(age + 10) * 2e-12).ceil()
+
   round_up(meters_per_second * 1000.0 - speed_error(age))
+}
+
+// The whole speed never reads lower than the closing speed, which is a part of it.
+pub proof fn whole_speed_covers_closing(craft: Craft, berth: Berth) {
+  require craft.is_under_km_per_second()
+
+  claim if Reading.of(craft, berth) returns reading {
+    speed_mm(craft.speed(), craft.age) >= reading.closing_mm
+  }
+
+  spec closing = -berth.outward.dot(craft.velocity)
+  prove closing <= craft.velocity.x.abs() or closing <= craft.velocity.y.abs() by { cases berth }
+  prove closing <= craft.speed()
+  faster_reads_no_lower(closing, craft.speed(), craft.age)
+}
+
+proof fn faster_reads_no_lower(slow: F64, fast: F64, age: Size) {
+  require -2000.0 <= slow <= fast <= 2000.0
+
+  claim speed_mm(slow, age) <= speed_mm(fast, age)
+
+  prove slow * 1000.0 <= fast * 1000.0
+  prove slow * 1000.0 - speed_error(age) <= fast * 1000.0 - speed_error(age)
+  prove (slow * 1000.0 - speed_error(age)).ceil() <= (fast * 1000.0 - speed_error(age)).ceil()
 }
 
 fn round_up(amount: F64) -> Int {

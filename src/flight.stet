@@ -1,4 +1,5 @@
 // One attempt at a mission. Only this module can move the craft, spend its fuel or end the attempt.
+import ./docking
 import ./missions { Ending, Mission }
 import ./orbit { Craft, Thruster, Vector }
 
@@ -8,6 +9,9 @@ const track_spacing = 0.2
 pub data Pulse { thruster: Thruster, second: Size, position: Vector }
 
 pub data TrackPoint { second: Size, position: Vector, speed: F64 }
+
+// Rounded up as the closing speed is, so that the whole never reads lower than that part of it.
+pub fn TrackPoint.speed_mm(self) -> Int { docking.speed_mm(@speed, @second) }
 
 pub type Flight {
   pub readonly mission: Mission,
@@ -125,7 +129,18 @@ pub proof fn coasts_agree(start: Flight, one: Flight, other: Flight) {
 
 // The craft as it is now, which the track doesn't have yet.
 pub fn Flight.track_point(self) -> TrackPoint {
-  TrackPoint { second: @seconds, position: @craft.position, speed: @craft.velocity.length() }
+  TrackPoint { second: @seconds, position: @craft.position, speed: @craft.speed() }
+}
+
+// The speed at contact never reads lower than the closing speed that's recorded with it.
+pub proof fn contact_speed_covers_closing(flight: Flight) {
+  require flight.craft.is_under_km_per_second()
+
+  claim if flight.ending is some(:docked(reading) | :bounced(reading)) {
+    flight.track_point().speed_mm() >= reading.closing_mm
+  }
+
+  docking.whole_speed_covers_closing(flight.craft, flight.mission.berth)
 }
 
 // Whether this is what a flight becomes when the player gives up. An earlier ending stands.

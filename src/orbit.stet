@@ -42,6 +42,20 @@ pub fn Craft.after_pulse(self, thruster: Thruster) -> Craft {
   Craft { ..self, velocity: @velocity + thruster.push, spin: @spin + thruster.twist }
 }
 
+// Proofs about floats need a range. No mission has the fuel or the room to reach even 4 m/s.
+pub spec fn Craft.is_under_km_per_second(self) -> Bool {
+  @velocity.x.abs() <= 1000.0 and @velocity.y.abs() <= 1000.0
+}
+
+pub fn Craft.speed(self) -> F64 {
+  claim if @is_under_km_per_second() {
+    @velocity.x.abs() <= result and @velocity.y.abs() <= result and result <= 2000.0
+  }
+
+  // A length in floats can be less than one of its parts, if that's too small to be squared.
+  max(@velocity.length(), max(@velocity.x.abs(), @velocity.y.abs()))
+}
+
 // The direction that the craft points in, with a length of 1.
 pub fn Craft.nose(self) -> Vector {
   angle = tau * F64(@heading) / F64(full_turn)
