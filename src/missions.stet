@@ -33,21 +33,31 @@ pub fn Mission.gap_to_port(self, craft: Craft) -> F64 {
 // How the mission ends with the craft here, or none if it goes on.
 pub fn Mission.ending_at(self, craft: Craft) -> Ending? {
   spec is_clear = every obstacle in @obstacles { not obstacle.shape.touches_craft(craft.position) }
+  spec is_at_port = @berth.collar().touches_craft(craft.position)
   spec measured = Reading.of(craft, @berth)
 
   // A craft docks exactly when it touches the port and nothing else, within all three limits.
   claim (result is some(:docked(_)))
     == (is_clear
-      and @berth.collar().touches_craft(craft.position)
+      and is_at_port
       and measured.offset_cm <= @limits.offset_cm
       and measured.angle_tenths <= @limits.angle_tenths
       and 0 <= measured.closing_mm <= @limits.closing_mm
       and not measured.is_backing_away)
   claim if result is some(:docked(reading) | :bounced(reading)) { reading == measured }
 
-  // No craft flies on while it's touching something.
-  claim if result is none {
-    is_clear and not @berth.collar().touches_craft(craft.position)
+  // Any other touch of the port is a bounce, and a collision names something that's being touched.
+  claim (result is some(:docked(_) | :bounced(_))) == (is_clear and is_at_port)
+  claim (result is some(:hit(_))) == not is_clear
+  claim if result is some(:hit(kind)) {
+    any obstacle in @obstacles {
+      obstacle.kind == kind and obstacle.shape.touches_craft(craft.position)
+    }
+  }
+
+  // A craft flies on exactly when it's touching nothing and is in range. Otherwise it's lost.
+  claim if is_clear and not is_at_port {
+    if craft.position.length() > 1000.0 { result is some(:lost) } else { result is none }
   }
 
   if station.collision(@obstacles, craft.position) is some(kind) { return :hit(kind) }
@@ -57,6 +67,53 @@ pub fn Mission.ending_at(self, craft: Craft) -> Ending? {
   }
 
   if craft.position.length() > radar_range { :lost } else { none }
+}
+
+// What a docking must never be, in the craft's own numbers and with no reading or rounding: off the
+// port's axis, too fast, backing away or askew. The margins are 0.1 mm and 0.001 mm/s.
+pub proof fn no_rough_docking(mission: Mission, craft: Craft) {
+  require craft.age <= 100 * 24 * 3600, craft.is_under_km_per_second()
+  require craft.position.x.abs() <= 2000.0, craft.position.y.abs() <= 2000.0
+  require 0 <= mission.limits.offset_cm <= 1000, 0 <= mission.limits.closing_mm <= 1000
+
+  spec limits = mission.limits
+  spec aside = if mission.berth is :rear | :front { craft.position.y } else { craft.position.x }
+  spec inward = match mission.berth {
+    :rear => craft.velocity.x
+    :front => -craft.velocity.x
+    :top => -craft.velocity.y
+    :bottom => craft.velocity.y
+  }
+
+  spec facing = match mission.berth {
+    :rear => 0
+    :front => 1800
+    :top => 2700
+    :bottom => 900
+  }
+
+  spec turn = (craft.heading - facing).floor_mod(3600)
+  spec is_docked = mission.ending_at(craft) is some(:docked(_))
+
+  claim if is_docked { aside.abs() * 100.0 <= F64(limits.offset_cm) + 0.01 }
+  claim if is_docked { -0.001 <= inward * 1000.0 <= F64(limits.closing_mm) + 0.001 }
+  claim if is_docked {
+    turn <= limits.angle_tenths or 3600 - turn <= limits.angle_tenths
+  }
+
+  spec offset = mission.berth.outward.cross(craft.position - mission.berth.face).abs()
+  spec closing = -mission.berth.outward.dot(craft.velocity)
+  prove (offset - aside.abs()).abs() <= 1e-9 by { cases mission.berth }
+  prove (closing - inward).abs() <= 1e-9 by { cases mission.berth }
+  prove if is_docked {
+    (offset * 100.0 - F64(craft.age + 10) * 1e-10).ceil() <= F64(limits.offset_cm)
+  }
+
+  prove if is_docked {
+    (closing * 1000.0 - F64(craft.age + 10) * 2e-12).ceil() <= F64(limits.closing_mm)
+  }
+
+  prove if is_docked { not (closing * 1000.0 < -(F64(craft.age + 10) * 2e-12)) }
 }
 
 // The station, with visitors docked at these ports and parked this far ahead of it.

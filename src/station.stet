@@ -80,6 +80,11 @@ pub fn structure(target: Berth) -> List<Obstacle> {
 pub fn collision(obstacles: [Obstacle], position: Vector) -> Kind? {
   claim (result is none)
     == every obstacle in obstacles { not obstacle.shape.touches_craft(position) }
+  claim if result is some(kind) {
+    any obstacle in obstacles {
+      obstacle.kind == kind and obstacle.shape.touches_craft(position)
+    }
+  }
 
   obstacles.first_where(obstacle => obstacle.shape.touches_craft(position))?.kind
 }
