@@ -95,3 +95,14 @@ pub spec fn Craft.after_seconds(self, seconds: Int) -> Craft {
 pub fn Craft.circling_at(position: Vector) -> Craft {
   Craft { position, velocity: vec2(-1.5 * lap_rate * position.y, 0.0) }
 }
+
+// In a second, a craft in a circular orbit falls behind if it's higher and pulls ahead if it's
+// lower. It does so by 1.7 mm for each meter of height, and keeps that height.
+pub proof fn higher_falls_behind(position: Vector) {
+  require position.x.abs() <= 1000.0, position.y.abs() <= 1000.0
+
+  spec next = Craft.circling_at(position).after_second().position
+
+  claim (next.x - (position.x - 0.0017073873 * position.y)).abs() <= 1e-7
+  claim (next.y - position.y).abs() <= 1e-9
+}

@@ -29,3 +29,29 @@ test "a port's heading points into it" {
   angle = (F64(berth.heading) / 10.0).to_radians()
   expect (vec2(angle.cos(), angle.sin()) + berth.outward).length() < 1e-9
 }
+
+// In whole centimeters, so that the model is exact.
+type Place = Int where -600 <= it <= 600
+type Reach = Int where 0 <= it <= 400
+
+test "a craft touches a rectangle just when its nearest point is within 2 m" (
+  center: (Place, Place),
+  half: (Reach, Reach),
+) {
+  shape = Rectangle {
+    center: vec2(F64(center.0), F64(center.1)) / 100.0,
+    half: vec2(F64(half.0), F64(half.1)) / 100.0,
+  }
+
+  for x in -1250..=1250 by 37 {
+    for y in -1250..=1250 by 41 {
+      across = x - x.clamp(center.0 - half.0, center.0 + half.0)
+      up = y - y.clamp(center.1 - half.1, center.1 + half.1)
+      square = across * across + up * up
+
+      // Floats can't hold these centimeters exactly, so a tie could go either way.
+      if square == 200 * 200 { continue }
+      expect shape.touches_craft(vec2(F64(x), F64(y)) / 100.0) == (square < 200 * 200)
+    }
+  }
+}
