@@ -1,6 +1,6 @@
 import extra/tui
 import ./missions
-import ./orbit { Thruster }
+import ./orbit { Thruster, lap_seconds }
 
 // What's in the cell that shows this place.
 fn run_at(flight: Flight, place: Vector) -> tui.Run {
@@ -38,6 +38,90 @@ test "a distant craft is an arrow that points the way it does" {
   expect run_at(flight_from(start), start.position).text == arrow
 }
 
+type Dot = (Int, Int)
+
+// A frame, read back. `dots` are those in one style, and `covered` has the cells that show
+// something else, by column and row.
+data Picture { dots: Set<Dot> = Set(), covered: Set<(Int, Int)> = Set() }
+
+// Unicode's order for the dots of a Braille pattern, from its lowest bit.
+const braille_order = [(0, 0), (0, 1), (0, 2), (1, 0), (1, 1), (1, 2), (0, 3), (1, 3)]
+
+fn Picture.of(frame: Frame, style: Style) -> Picture {
+  var picture = Picture {}
+  for row, runs in frame.runs() {
+    var column = 0
+    for run in runs {
+      for char in run.text.chars {
+        if run.style == style and char is '⠁'..='⣿' {
+          for bit, (x, y) in braille_order {
+            if (Int(char) >> bit) % 2 == 1 { picture.dots.add((column * 2 + x, row * 4 + y)) }
+          }
+        } else if char != ' ' {
+          picture.covered.add((column, row))
+        }
+
+        column += 1
+      }
+    }
+  }
+
+  picture
+}
+
+const cells = (60, 20)
+
+fn Picture.can_show(self, dot: Dot) -> Bool {
+  0 <= dot.0 < cells.0 * 2 and 0 <= dot.1 < cells.1 * 4 and not @covered.has((dot.0 / 2, dot.1 / 4))
+}
+
+// Whether every dot this near to one passes a test.
+fn all_around(dot: Dot, reach: Int, passes: fn(Dot) -> Bool) -> Bool {
+  for x in dot.0 - reach..=dot.0 + reach {
+    for y in dot.1 - reach..=dot.1 + reach {
+      if not passes((x, y)) { return false }
+    }
+  }
+
+  true
+}
+
+// Each place that the craft is at as it coasts for a lap. It's flown, and not forecast.
+fn places_ahead(start: Flight) -> List<Vector> {
+  var flight = copy start, places: List<Vector> = [start.craft.position]
+  while flight.ending is none and places.size <= lap_seconds {
+    flight.step()
+    places.push(flight.craft.position)
+  }
+
+  places
+}
+
+// Returns how many dots the forecast has.
+fn expect_true_forecast(flight: Flight, zoom: Zoom) -> Int {
+  var frame = Frame.new(cells), bare = Frame.new(cells)
+  draw_flight(edit frame, flight, Forecast.of(flight), zoom)
+  draw_flight(edit bare, flight, Forecast { path: [flight.craft], ending: none }, zoom)
+  picture = Picture.of(frame, palette.forecast)
+  camera = Camera.following(flight.craft.position, flight.mission.berth.face, cells, zoom)
+  path = places_ahead(flight).map(place => camera.dot_at(place))
+
+  // No dot is off the path. A cell has one style, so a guide or the trail may lend it some dots.
+  lent = Picture.of(bare, palette.guide).dots.union(Picture.of(bare, palette.trail).dots)
+  on_path = Set.of(path)
+  expect Picture.of(bare, palette.forecast).dots.is_empty()
+  for dot in picture.dots { expect on_path.has(dot) or lent.has(dot) }
+
+  // No place on it is more than three dots from one, or from the craft, unless that can't be seen.
+  for dot in on_path {
+    expect not all_around(dot, 3, near => {
+      picture.can_show(near) and not picture.dots.has(near) and near != path[0]
+    })
+  }
+
+  picture.dots.size
+}
+
 test "the forecast is dotted along its path, and marks a collision" {
   flight = flight_from(Craft { position: vec2(-60.0, 0.0), velocity: vec2(0.12, 0.0) })
   forecast = Forecast.of(flight)
@@ -46,6 +130,44 @@ test "the forecast is dotted along its path, and marks a collision" {
 
   dotted = forecast.path.count(craft => run_at(flight, craft.position).style == palette.forecast)
   expect dotted > forecast.path.size / 2
+  expect expect_true_forecast(flight, 0) >= 15
+}
+
+test "a forecast that goes around a whole lap is dotted to its end, and isn't a solid line" {
+  flight = flight_from(Craft { position: vec2(-200.0, 0.0), velocity: vec2(0.0, -0.03) })
+  camera = Camera.following(flight.craft.position, flight.mission.berth.face, cells, 0)
+
+  // The loop is an ellipse of 105 by 53 m, so it's 255 m around.
+  expected = 255.0 / (3.0 * camera.meters_per_dot)
+  expect (F64(expect_true_forecast(flight, 0)) - expected).abs() <= 2.0
+}
+
+type Taps = Int where -20 <= it <= 20
+
+test "any forecast is dotted all along the path that's flown, and nowhere else" (
+  ahead: Taps,
+  up: Taps,
+  wait: u8,
+  zoom: Zoom,
+) {
+  var flight = Flight.new(missions.all[each(0..missions.all.size)])
+  for _ in 0..ahead.abs() {
+    flight.fire(if ahead > 0 { :ahead } else { :back })
+  }
+
+  for _ in 0..wait { flight.step() }
+  for _ in 0..up.abs() {
+    flight.fire(if up > 0 { :up } else { :down })
+  }
+
+  _ = expect_true_forecast(flight, zoom)
+}
+
+test "the end of a forecast has a tick for a docking and a cross for a bounce" {
+  (speed, symbol) = each((0.1, "✓"), (0.2, "✗"))
+  flight = flight_from(Craft { position: vec2(-34.0, 0.0), velocity: vec2(speed, 0.0) })
+  places = places_ahead(flight)
+  expect run_at(flight, places[places.size - 1]).text == symbol
 }
 
 test "the plot has room for the whole approach, and marks its pulses" {
@@ -68,4 +190,32 @@ test "an arrow points at a distant port" {
   draw_flight(edit frame, flight, Forecast.of(flight))
   expect frame.runs()
     .any(row => row.any(run => run.text.contains("→") and run.style == palette.port))
+}
+
+test "the plot of any approach has the whole path that was flown, and nothing else" (
+  burns: [(Thruster, Taps, u8)],
+) {
+  var flight = Flight.new(missions.all[each(0..missions.all.size)])
+  var places: List<Vector> = [flight.craft.position]
+  for (thruster, taps, wait) in burns.first_items(6) {
+    for _ in 0..taps.abs() { flight.fire(thruster) }
+    for _ in 0..4 * Int(wait) {
+      flight.step()
+      places.push(flight.craft.position)
+    }
+  }
+
+  var frame = Frame.new(cells)
+  draw_approach(edit frame, flight)
+  picture = Picture.of(frame, palette.approach)
+  tracked = flight.track.map(point => point.position)
+  camera = Camera.fitting(tracked + [flight.craft.position, flight.mission.berth.face], cells, 0.85)
+  on_path = Set.of(places.map(place => camera.dot_at(place)))
+
+  // The plot joins points of the track with straight lines, so it may be a dot or two to one side.
+  for dot in picture.dots { expect not all_around(dot, 2, near => not on_path.has(near)) }
+  for dot in on_path {
+    expect 0 <= dot.0 < cells.0 * 2 and 0 <= dot.1 < cells.1 * 4
+    expect not all_around(dot, 1, near => picture.can_show(near) and not picture.dots.has(near))
+  }
 }
