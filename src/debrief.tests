@@ -40,3 +40,50 @@ test "at any contact, the speeds on the screen agree" (inward: Inward, sideways:
 
   expect F64(at_contact) == (flight.craft.velocity.length() * 1000.0).ceil()
 }
+
+// A row of the checklist as a player reads it. The numbers are in units of their last digit.
+data Row { is_ticked: Bool, has_minus: Bool, amount: Int, limit: Int }
+
+fn row_of(screen: Str, label: Str) -> Row {
+  (before, some(rest)) = screen.cut_text(label) else panic("it doesn't show {label}")
+  [amount, limit, ..] = rest.words().list() else panic("{label} has no limit")
+  Row {
+    is_ticked: before.ends_with("✓ "),
+    has_minus: amount.starts_with("-"),
+    amount: amount.replace(".", "").to_int() else panic("{label} has no number"),
+    limit: limit.replace(".", "").to_int() else panic("{label} has no number for its limit"),
+  }
+}
+
+// How far past a limit to start, in quarters of its last digit.
+type Excess = Int where -8 <= it <= 8
+
+test "at the port, the verdict is just what the numbers on the screen say" (
+  offset: Excess,
+  angle: Excess,
+  closing: Excess,
+  is_creeping: Bool,
+  is_mirrored: Bool,
+) {
+  mission = missions.all[each(0..missions.all.size)]
+  (berth, limits, side) = (mission.berth, mission.limits, if is_mirrored { -1 } else { 1 })
+  aside = F64(side * (4 * limits.offset_cm + offset)) / 400.0
+  inward = F64(closing + if is_creeping { 0 } else { 4 * limits.closing_mm }) / 4000.0
+  start = Craft {
+    position: berth.face + berth.outward * 1.9 + berth.outward.perpendicular() * aside,
+    velocity: berth.outward * -inward,
+    heading: (berth.heading + side * (limits.angle_tenths + angle / 4)).floor_mod(3600),
+  }
+
+  var flight = Flight.new(Mission { ..mission, start })
+  flight.step()
+  screen = screen_after(flight, flight.ending else panic("it touched nothing"))
+  rows = ["Offset m", "Angle °", "Closing cm/s"].map(label => row_of(screen, label))
+  expect rows.map(row => row.limit) == [limits.offset_cm, limits.angle_tenths, limits.closing_mm]
+  for row in rows {
+    expect row.is_ticked == (row.amount <= row.limit and not row.has_minus)
+  }
+
+  expect screen.contains(if rows.all(row => row.is_ticked) { "DOCKED" } else { "BOUNCED OFF" })
+  expect rows[2].has_minus == (berth.outward.dot(flight.craft.velocity) > 1e-12)
+}

@@ -2,6 +2,9 @@
 import extra/term_ui as ui
 import extra/tui { Frame }
 import ./flight { Flight }
+import ./forecast { Forecast }
+import ./instruments
+import ./map
 import ./missions
 import ./orbit { Thruster }
 import ./solutions { solutions }
@@ -209,6 +212,65 @@ test "the forecast says in words what coasting comes to" {
   expect game.shows(outlook)
 }
 
+// The lines of the panel on the right, from the one with this heading on.
+fn Game.panel_from(edit self, heading: Str) -> List<Text> {
+  var lines = List<Text>()
+  for line in @frame().text().lines() {
+    (_, some(panel)) = line.cut_text("│") else continue
+    if panel.contains(heading) or not lines.is_empty() {
+      lines.push(panel.words().list().join(" "))
+    }
+  }
+
+  lines
+}
+
+type Ahead = Int where 8 <= it <= 40
+type Down = Int where 0 <= it <= 9
+
+test "a flight ends when and how the forecast's words say" (ahead: Ahead, downs: Down) {
+  var game = Game.flying()
+  game.press(right.repeat(ahead) + down.repeat(downs))
+  outlook = game.panel_from("IF YOU COAST").join(" ")
+  foreseen = game.panel_from("AT CONTACT").first_items(4).join(" ")
+  if not ["You dock", "You bounce", "You hit", "You drift"].any(words => outlook.contains(words)) {
+    game.coast_to(92 * 60)
+    expect game.shows("PAUSED 1:32:00")
+    return
+  }
+
+  game.coast_to_end()
+  time = game.panel_from("Flight time")[0].trim_prefix("Flight time ")
+  said = [
+    ("DOCKED", "You dock"),
+    ("BOUNCED OFF", "You bounce off"),
+    ("You hit the station.", "You hit the station"),
+    ("You hit a solar panel.", "You hit a solar panel"),
+    ("You hit a visitor.", "You hit a visitor"),
+    ("LOST", "You drift out of radar range"),
+  ]
+  for (verdict, words) in said {
+    expect game.shows(verdict) == outlook.contains("{words} in {time}")
+  }
+
+  expect said.any(((_, words)) => outlook.contains("{words} in {time}"))
+  expect game.panel_from("AT CONTACT").first_items(4).join(" ") == foreseen
+}
+
+// The map's own tests check its dots.
+test "the map on the screen is that of the flight as it is, straight after a pulse" {
+  var game = Game.flying(mission: each(1..=6))
+  game.coast_to(3)
+  game.press("x{right}{down}{down}")
+
+  var expected = Frame.new((80 - instruments.width - 3, 24 - 3))
+  map.draw_flight(edit expected, game.flight(), Forecast.of(game.flight()), -1, :down)
+  screen = game.frame().text()
+  for row, line in expected.text().lines() {
+    expect screen.lines()[row + 1].cut_text("│").0.trim_end() == line.trim_end()
+  }
+}
+
 test "every ending shows the plot, the fuel spent and the speed at contact" {
   (keys, verdict, fuel, speed) = each(
     (right.repeat(9) + down.repeat(4), "DOCKED", 13, "9.9 cm/s"),
@@ -218,9 +280,10 @@ test "every ending shows the plot, the fuel spent and the speed at contact" {
     ("{up}q", "CALLED OFF", 1, "no contact"),
   )
   var game = Game.flying()
+  game.session.resize(each((80, 24), (least_columns, least_rows), (200, 60)))
   game.press(keys)
   game.coast_to_end()
-  expect game.shows(verdict) and game.shows("Fuel spent {fuel} of 80")
+  expect game.shows(verdict) and game.shows("Fuel spent {fuel} of 80") and not game.shows("…")
   expect game.shows("Speed at contact {speed}")
   expect game.shows("Fuel spent over time") and game.shows("Speed, up to")
   expect game.frame().runs().any(row => row.any(run => run.text == "S"))
@@ -283,6 +346,19 @@ test "late taps leave the plot alone, and r starts afresh" {
   expect game.frame().text() == ended
   game.press("r")
   expect game.shows("FUEL LEFT 80 of 80") and game.shows("PAUSED 0:00 ×20")
+}
+
+test "Esc gives up and then leaves the plot, and q gives up and then quits" {
+  var game = Game.flying()
+  for screen in ["CALLED OFF", "Choose a mission"] {
+    game.session.send_keys("\x1b", uses_alt: false)
+    expect game.shows(screen)
+  }
+
+  game.press("\rq")
+  expect game.shows("CALLED OFF") and not game.session.has_quit()
+  game.press("q")
+  expect game.session.has_quit()
 }
 
 test "each mission can be chosen, and shows its briefing, its fuel and its own limits" {
