@@ -66,7 +66,11 @@ fn fuel_chart(flight: Flight) {
   var points = List<(Int, F64)>()
   for earlier, pulse in flight.pulses { points.push((pulse.second, F64(earlier + 1))) }
   points.push((flight.seconds, F64(flight.pulses.size)))
-  ui.canvas((edit frame) => chart.draw(edit frame, "Fuel spent over time", points, palette.pulse))
+
+  // It takes under half of the row, since the speed chart's title is the longer one.
+  ui.canvas(width: :percent(47), (edit frame) => {
+    chart.draw(edit frame, "Fuel spent over time", points, palette.pulse)
+  })
 }
 
 fn speed_chart(flight: Flight) {

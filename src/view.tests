@@ -460,6 +460,13 @@ test "the smallest terminal cuts nothing off, on any screen" {
   }
 }
 
+test "the smallest terminal shows the whole of a top speed that's over 1 m/s" {
+  var game = Game.new((least_columns, least_rows))
+  game.press("\r" + right.repeat(50) + up.repeat(30))
+  game.coast_to_end()
+  expect game.shows("Fuel spent over time Speed, up to 185.2 cm/s")
+}
+
 type Side = Size where it <= 130
 type Play = key(u8) | wait | resize(Side, Side)
 
