@@ -225,12 +225,9 @@ fn Game.panel_from(edit self, heading: Str) -> List<Text> {
   lines
 }
 
-type Ahead = Int where 8 <= it <= 40
-type Down = Int where 0 <= it <= 9
-
-test "a flight ends when and how the forecast's words say" (ahead: Ahead, downs: Down) {
+test "a flight ends when and how the forecast's words say" {
   var game = Game.flying()
-  game.press(right.repeat(ahead) + down.repeat(downs))
+  game.press(right.repeat(each(0, 3, 8, 9, 10, 12, 20, 33)) + down.repeat(each(0, 1, 4, 5, 7, 9)))
   outlook = game.panel_from("IF YOU COAST").join(" ")
   foreseen = game.panel_from("AT CONTACT").first_items(4).join(" ")
   if not ["You dock", "You bounce", "You hit", "You drift"].any(words => outlook.contains(words)) {
