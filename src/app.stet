@@ -74,20 +74,45 @@ pub type App {
 
 pub fn App.new() -> App { App {} }
 
+// Whether the records are an earlier state's, with its attempt counted. Only a docking sets one, by
+// the fuel that has left the tank and for its own mission, and none gets worse.
+pub spec fn App.has_records_of(self, earlier: App) -> Bool {
+  attempt = earlier.attempt else return identical(@best, earlier.best)
+  if attempt.flight.ending is not some(:docked(_)) { return identical(@best, earlier.best) }
+  spent = attempt.flight.mission.fuel - attempt.flight.fuel
+  @best.get(earlier.selected) is some(least)
+    and least == min(spent, earlier.best.get(earlier.selected) else spent)
+    and every other: Int {
+      other == earlier.selected or @best.get(other) == earlier.best.get(other)
+    }
+}
+
 // Starts the selected mission, or starts it again.
 pub fn App.launch(edit self) {
+  claim @has_records_of(old self) and @selected == old @selected
+  claim @attempt is some(attempt)
+    and identical(attempt.flight.mission, missions.all[@selected])
+    and attempt.flight.seconds == 0
+    and attempt.flight.pulses.is_empty()
+    and attempt.flight.ending is none
+    and attempt.pace.is_paused
+
   _ = @record_win()
   @attempt = Attempt { flight: Flight.new(missions.all[@selected]) }
 }
 
 // Goes back to the list of missions, and after a win selects the next one.
 pub fn App.leave_attempt(edit self) {
+  claim @has_records_of(old self) and @attempt is none
+
   if @record_win() and @selected + 1 < missions.all.size { @selected += 1 }
   @attempt = none
 }
 
 // Returns false if the attempt isn't a win.
 fn App.record_win(edit self) -> Bool {
+  claim @has_records_of(old self) and @selected == old @selected
+
   attempt = @attempt else return false
   if attempt.flight.ending is not some(:docked(_)) { return false }
   spent = attempt.flight.pulses.size
