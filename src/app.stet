@@ -55,6 +55,7 @@ pub fn clock_follows_forecast(start: Attempt, paces: [Pace]) -> ProofOnly<Bool> 
   foreseen = Forecast.of(start.flight)
   var attempt = copy start
   for chosen in paces {
+    // All the ticks so far are one coast, and a forecast is that same coast.
     invariant attempt.flight.has_coasted_from(start.flight)
 
     spec before = attempt.flight

@@ -69,8 +69,6 @@ proof fn faster_reads_no_lower(slow: F64, fast: F64, age: Size) {
 
   claim speed_mm(slow, age) <= speed_mm(fast, age)
 
-  prove slow * 1000.0 <= fast * 1000.0
-  prove slow * 1000.0 - speed_error(age) <= fast * 1000.0 - speed_error(age)
   prove (slow * 1000.0 - speed_error(age)).ceil() <= (fast * 1000.0 - speed_error(age)).ceil()
 }
 

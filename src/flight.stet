@@ -110,10 +110,6 @@ pub proof fn coasts_join(first: Flight, second: Flight, third: Flight) {
   prove every later in 0..=third.seconds - second.seconds {
     identical(second.craft.after_seconds(later), first.craft.after_seconds(earlier + later))
   }
-
-  prove every at in earlier..=third.seconds - first.seconds {
-    first.ending_after(at) == second.ending_after(at - earlier)
-  }
 }
 
 // Two coasts from one start are in the same place at the same second, and end at the same second.
