@@ -20,6 +20,7 @@
 
 ## Other rules
 - The flight is in the plane of a 92-minute orbit. The craft collides as a disc of radius 2 m.
+- Contact is looked for once a second, so a fast craft's rim can clip a corner in between, unharmed.
 - The arrows push along the screen, whichever way the craft points.
 - Touching the port outside the limits ends the mission.
 - Position is the offset of the craft's center from the port's axis. Readings are rounded up to the
@@ -36,7 +37,7 @@
 - An empty tank doesn't end a mission, since the craft may still coast in.
 - The forecast looks one orbit ahead.
 - A flight starts paused. The clock runs at no more than 50 times real time within 30 m of the
-  port, and 10 times within 5 m.
+  port, and 10 times within 5 m. The distance is looked at twenty times in a real second.
 - A flight waits while the terminal is too small.
 - Every mission is open from the start. A win within par earns a star, and the least fuel for each
   mission is remembered until the program ends.
