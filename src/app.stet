@@ -30,6 +30,7 @@ pub fn Attempt.puff(self) -> Thruster? {
 
 pub fn Attempt.tick(edit self) {
   claim @flight.has_coasted_from(old @flight)
+  claim @pace.has_kept_time(old @pace, old @flight, @flight)
 
   if @puff_left > 0s { @puff_left -= pace.tick }
   @pace.advance(edit @flight)

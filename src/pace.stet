@@ -42,23 +42,24 @@ pub fn Pace.speed(self, flight: Flight) -> Int {
   min(speeds[@gear], limit)
 }
 
+// Whether one tick, from `before` to this pace, has flown a flight from `earlier` to `later`. No
+// time passes in a pause. Otherwise none is lost or gained, until the mission is over.
+pub spec fn Pace.has_kept_time(self, before: Pace, earlier: Flight, later: Flight) -> Bool {
+  if before.is_paused { return identical(self, before) and identical(later, earlier) }
+  due = before.owed + tick * before.speed(earlier)
+  not @is_paused
+    and @gear == before.gear
+    and (later.ending is not none or (later.seconds - earlier.seconds) * 1s + @owed == due)
+}
+
 // Flies for as long as one tick stands for.
 pub fn Pace.advance(edit self, edit flight: Flight) {
-  spec due = old @owed + tick * (old self).speed(old flight)
-
-  // At any speed, the flight only coasts.
   claim flight.has_coasted_from(old flight)
-
-  // No time passes in a pause. Otherwise none is lost or gained, until the mission is over.
-  claim if @is_paused { identical(flight, old flight) and @owed == old @owed }
-  claim if not @is_paused and flight.ending is none {
-    (flight.seconds - old flight.seconds) * 1s + @owed == due
-  }
-
-  claim @is_paused == old @is_paused and @gear == old @gear
+  claim @has_kept_time(old self, old flight, flight)
 
   if @is_paused { return }
   @owed += tick * @speed(flight)
+  spec due = @owed
   while @owed >= 1s {
     invariant flight.has_coasted_from(old flight)
     invariant if flight.ending is none { (flight.seconds - old flight.seconds) * 1s + @owed == due }
