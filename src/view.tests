@@ -345,6 +345,21 @@ test "late taps leave the plot alone, and r starts afresh" {
   expect game.shows("FUEL LEFT 80 of 80") and game.shows("PAUSED 0:00 ×20")
 }
 
+// Runs the clock at its fastest, and stops at the very tick that ends the mission.
+fn Game.coast_to_last_tick(edit self) {
+  @press("+++ ")
+  while @flight().ending is none { @wait(50ms) }
+}
+
+test "a q that comes just too late to give up still shows the plot" {
+  var game = Game.flying()
+  game.press(right.repeat(12))
+  game.coast_to_last_tick()
+  game.wait(200ms)
+  game.press("q")
+  expect not game.session.has_quit() and game.shows("COLLISION")
+}
+
 test "Esc gives up and then leaves the plot, and q gives up and then quits" {
   var game = Game.flying()
   for screen in ["CALLED OFF", "Choose a mission"] {
