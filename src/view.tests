@@ -360,6 +360,25 @@ test "a q that comes just too late to give up still shows the plot" {
   expect not game.session.has_quit() and game.shows("COLLISION")
 }
 
+// Nobody can stop a finger at once, so any key that works in flight may land on the closing screen.
+test "no key that was meant for the flight changes the screen that interrupts it" {
+  var game = Game.flying()
+  game.press(
+    each(right.repeat(9) + down.repeat(4), right.repeat(60), right.repeat(12), up.repeat(80))
+  )
+  flight_keys = game.session.active_events()
+  game.coast_to_last_tick()
+  plot = game.frame().text()
+  for _ in 0..10 {
+    for key in flight_keys {
+      game.session.send_event(key)
+      expect game.frame().text() == plot and not game.session.has_quit()
+    }
+
+    game.wait(50ms)
+  }
+}
+
 test "Esc gives up and then leaves the plot, and q gives up and then quits" {
   var game = Game.flying()
   for screen in ["CALLED OFF", "Choose a mission"] {
