@@ -38,6 +38,8 @@
 - The forecast looks one orbit ahead.
 - A flight starts paused. The clock runs at no more than 50 times real time within 30 m of the
   port, and 10 times within 5 m. The distance is looked at twenty times in a real second.
+- On the closing screen, q quits and Esc goes back to the missions. Unless the player gave up, both do
+  nothing for the first half second, since they may have been meant for the flight.
 - A flight waits while the terminal is too small.
 - Every mission is open from the start. A win within par earns a star, and the least fuel for each
   mission is remembered until the program ends.

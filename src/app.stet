@@ -15,6 +15,7 @@ pub type Attempt {
   pub pace: Pace = Pace.new(),
   pub readonly zoom: Zoom = 0,
   puff_left: Duration = 0s,
+  pub is_ending_known: Bool = false,  // whether the player gave up, or has had time to see the end
 }
 
 pub fn Attempt.fire(edit self, thruster: Thruster) {
@@ -40,6 +41,7 @@ pub fn Attempt.give_up(edit self) {
   claim @flight.is_after_giving_up(old @flight)
 
   @flight.call_off()
+  @is_ending_known = true
 }
 
 pub fn Attempt.zoom_by(edit self, steps: Int) {

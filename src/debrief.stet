@@ -1,5 +1,5 @@
 // The screen at the end of a mission: a plot of the approach, the fuel spent and the speed at
-// contact. The keys that fly the craft do nothing here, so a late tap can't dismiss it.
+// contact. A late tap of a key that was meant for the flight can't dismiss it.
 import extra/term_ui as ui
 import extra/tui { Run }
 import ./app { App }
@@ -11,6 +11,9 @@ import ./missions { Ending, radar_range }
 import ./palette
 import ./units
 import ./widgets
+
+// In flight, q and Esc give up. They wait this long after an ending that the player didn't ask for.
+const reaction_time = 500ms
 
 pub fn show(flight: Flight, ending: Ending) {
   widgets.title_bar(flight.mission.title, "Your approach")
@@ -29,13 +32,23 @@ pub fn show(flight: Flight, ending: Ending) {
   })
 
   legend()
-  widgets.key_line([("enter", "missions"), ("r", "try again"), ("q", "quit")])
 }
 
-pub fn handle_keys(edit app: App) {
-  if ui.is_pressed(:enter) or ui.is_pressed(:escape) { app.leave_attempt() }
+// Lists the keys that work now, and handles them.
+pub fn offer_keys(edit app: App) {
+  edit attempt = app.attempt else panic("a closing screen is that of an attempt")
+  if ui.after("reaction", reaction_time) { attempt.is_ending_known = true }
+
+  var keys: List<(Str, Str)> = [("enter", "missions"), ("r", "try again")]
+  if attempt.is_ending_known {
+    keys.push(("q", "quit"))
+    if ui.is_pressed(:char('q')) { ui.quit() }
+    if ui.is_pressed(:escape) { app.leave_attempt() }
+  }
+
+  if ui.is_pressed(:enter) { app.leave_attempt() }
   if ui.is_pressed(:char('r')) { app.launch() }
-  if ui.is_pressed(:char('q')) { ui.quit() }
+  widgets.key_line(keys)
 }
 
 fn report(flight: Flight, ending: Ending) {

@@ -21,7 +21,7 @@ fn screen(edit app: App) {
   edit attempt = app.attempt else return menu.show(edit app)
   ending = attempt.flight.ending else return cockpit.show(edit attempt)
   debrief.show(attempt.flight, ending)
-  debrief.handle_keys(edit app)
+  debrief.offer_keys(edit app)
 }
 
 fn ask_for_room() {

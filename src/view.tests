@@ -379,6 +379,25 @@ test "no key that was meant for the flight changes the screen that interrupts it
   }
 }
 
+test "half a second after an ending, q is offered and works, and so does Esc" {
+  var game = Game.flying()
+
+  // The second attempt has to wait as long as the first.
+  for keys in ["", "r"] {
+    game.press(keys + right.repeat(60))
+    game.coast_to_last_tick()
+    game.wait(450ms)
+    expect game.shows("enter missions r try again") and not game.shows("q quit")
+    game.wait(50ms)
+    expect game.shows("enter missions r try again q quit")
+  }
+
+  key = each("q", "\x1b")
+  game.session.send_keys(key, uses_alt: false)
+  expect game.shows(if key == "q" { "BOUNCED OFF" } else { "Choose a mission" })
+  expect game.session.has_quit() == (key == "q")
+}
+
 test "Esc gives up and then leaves the plot, and q gives up and then quits" {
   var game = Game.flying()
   for screen in ["CALLED OFF", "Choose a mission"] {

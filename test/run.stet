@@ -35,6 +35,7 @@ fn main() {
   wait_for(terminal, edit screen, "DOCKED")
   wait_for(terminal, edit screen, "13 of 80")
   wait_for(terminal, edit screen, "5:54")
+  wait_for(terminal, edit screen, "q quit")
   terminal.add("q".bytes)
 
   // Read to the end, since it can't end while the terminal's buffer is full.
