@@ -18,6 +18,17 @@ test "q quits, and the terminal is put back" {
   expect Stdout.out.contains("The last stretch")
 }
 
+// A terminal sends Alt and a key as Esc and that key. Some send Alt-← as Alt-b.
+test "Esc gives a mission up, but a key that's pressed with Alt doesn't" {
+  run_as_written()
+  key = each("", "a", "d", "b", "q", " ", "\x1b[D")
+  Stdin.after(1s, "\r")
+  Stdin.after(2s, "\x1b{key}")
+  Stdin.after(3s, "\x03")
+  expect main() == 130
+  expect Stdout.out.contains("PAUSED") and Stdout.out.contains("CALLED OFF") == (key == "")
+}
+
 test "Ctrl-C isn't a success" {
   run_as_written()
   Stdin.after(1s, "\x03")
