@@ -40,6 +40,8 @@
   port, and 10 times within 5 m. The distance is looked at twenty times in a real second.
 - On the closing screen, q quits and Esc goes back to the missions. Unless the player gave up, both do
   nothing for the first half second, since they may have been meant for the flight.
+- A key that's pressed with Alt does nothing. A terminal sends that as Esc and the key, so nor does an
+  Esc that another key follows within 50 ms.
 - A flight waits while the terminal is too small.
 - Every mission is open from the start. A win within par earns a star, and the least fuel for each
   mission is remembered until the program ends.

@@ -393,7 +393,7 @@ test "half a second after an ending, q is offered and works, and so does Esc" {
   }
 
   key = each("q", "\x1b")
-  game.session.send_keys(key, uses_alt: false)
+  game.session.send_keys(key)
   expect game.shows(if key == "q" { "BOUNCED OFF" } else { "Choose a mission" })
   expect game.session.has_quit() == (key == "q")
 }
@@ -401,7 +401,7 @@ test "half a second after an ending, q is offered and works, and so does Esc" {
 test "Esc gives up and then leaves the plot, and q gives up and then quits" {
   var game = Game.flying()
   for screen in ["CALLED OFF", "Choose a mission"] {
-    game.session.send_keys("\x1b", uses_alt: false)
+    game.session.send_keys("\x1b")
     expect game.shows(screen)
   }
 
