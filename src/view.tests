@@ -104,6 +104,14 @@ test "a flight waits for Space, and then runs at the speed on the screen" {
   expect game.shows("1:10 ×50")
 }
 
+test "- slows the clock at the first press, even once the port has slowed it" {
+  var game = Game.flying()
+  game.press("{right.repeat(9)}{down.repeat(4)}+++ ")
+  while not game.shows("×10 ") { game.wait(50ms) }
+  game.press("-")
+  expect game.shows("×5 ")
+}
+
 test "the clock's speed, pauses and the zoom leave a flight and its plot the same" (
   mission: u8,
   choices: [u8],
