@@ -26,7 +26,18 @@ pub fn Pace.toggle_pause(edit self) { @is_paused = not @is_paused }
 
 pub fn Pace.speed_up(edit self) { @gear = min(@gear + 1, speeds.size - 1) }
 
-pub fn Pace.slow_down(edit self) { @gear = max(@gear - 1, 0) }
+pub fn Pace.slow_down(edit self) {
+  // Wherever the craft is, the clock runs slower than it did, unless it's down to real time. It
+  // skips no speed, and nothing else changes.
+  claim every flight: Flight {
+    (@speed(flight) < (old self).speed(flight) or @speed(flight) == 1)
+      and not speeds.any(speed => @speed(flight) < speed < (old self).speed(flight))
+  }
+
+  claim identical(self, Pace { ..old self, gear: @gear })
+
+  @gear = max(@gear - 1, 0)
+}
 
 pub fn Pace.is_held_back(self, flight: Flight) -> Bool { @speed(flight) < speeds[@gear] }
 
