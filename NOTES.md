@@ -38,6 +38,8 @@
 - The forecast looks one orbit ahead.
 - A flight starts paused. The clock runs at no more than 50 times real time within 30 m of the
   port, and 10 times within 5 m. The distance is looked at twenty times in a real second.
+- The - key chooses the next speed below the one that's shown, even if the port is holding that down.
+  The + key raises the chosen speed, which shows only once the craft is far enough away.
 - On the closing screen, q quits and Esc goes back to the missions. Unless the player gave up, both do
   nothing for the first half second, since they may have been meant for the flight.
 - A key that's pressed with Alt does nothing. A terminal sends that as Esc and the key, so nor does an

@@ -63,7 +63,7 @@ fn handle_events(edit attempt: Attempt) {
 
   if ui.is_pressed(:char(' ')) { attempt.pace.toggle_pause() }
   if ui.is_pressed(:char('+')) or ui.is_pressed(:char('=')) { attempt.pace.speed_up() }
-  if ui.is_pressed(:char('-')) { attempt.pace.slow_down() }
+  if ui.is_pressed(:char('-')) { attempt.pace.slow_down(attempt.flight) }
   if ui.is_pressed(:char('z')) { attempt.zoom_by(1) }
   if ui.is_pressed(:char('x')) { attempt.zoom_by(-1) }
   if ui.is_pressed(:char('q')) or ui.is_pressed(:escape) { attempt.give_up() }

@@ -26,17 +26,17 @@ pub fn Pace.toggle_pause(edit self) { @is_paused = not @is_paused }
 
 pub fn Pace.speed_up(edit self) { @gear = min(@gear + 1, speeds.size - 1) }
 
-pub fn Pace.slow_down(edit self) {
+pub fn Pace.slow_down(edit self, flight: Flight) {
+  spec before = (old self).speed(flight)
+
   // Wherever the craft is, the clock runs slower than it did, unless it's down to real time. It
   // skips no speed, and nothing else changes.
-  claim every flight: Flight {
-    (@speed(flight) < (old self).speed(flight) or @speed(flight) == 1)
-      and not speeds.any(speed => @speed(flight) < speed < (old self).speed(flight))
-  }
-
+  claim @speed(flight) < before or @speed(flight) == 1
+  claim not speeds.any(speed => @speed(flight) < speed < before)
   claim identical(self, Pace { ..old self, gear: @gear })
 
-  @gear = max(@gear - 1, 0)
+  running = @speed(flight)
+  while @gear > 0 and speeds[@gear] >= running { @gear -= 1 }
 }
 
 pub fn Pace.is_held_back(self, flight: Flight) -> Bool { @speed(flight) < speeds[@gear] }

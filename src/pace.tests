@@ -28,6 +28,6 @@ test "the speeds stop at each end" {
   var pace = Pace { is_paused: false }
   for _ in 0..20 { pace.speed_up() }
   expect seconds_flown(pace, -60.0) == 200
-  for _ in 0..20 { pace.slow_down() }
+  for _ in 0..20 { pace.slow_down(Flight.new(missions.all[0])) }
   expect seconds_flown(pace, -60.0) == 1
 }

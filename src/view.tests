@@ -68,7 +68,7 @@ table key_of(thruster: Thruster) -> Str {
 }
 
 // Runs a paused clock, and pauses it again at exactly this second. A tick is at most ten seconds at
-// the fastest speed, and at most one at three speeds below that.
+// the fastest speed, and at most one after three presses of -.
 fn Game.coast_to(edit self, second: Int) {
   @press("++++++ ")
   while @flight().seconds + 10 <= second and @flight().ending is none { @wait(50ms) }
