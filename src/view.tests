@@ -324,6 +324,13 @@ test "a top speed that's a whole number of tenths reads as that number" {
   expect game.shows("Speed, up to {speed} cm/s")
 }
 
+test "the top speed counts a short dash" {
+  var game = Game.flying()
+  game.fly([(3, :ahead, 15), (4, :back, 15)])
+  game.press("q")
+  expect game.shows("Speed, up to 15.0 cm/s")
+}
+
 test "a bounce shows which limit was broken" {
   var game = Game.flying()
   game.press(right.repeat(8) + down.repeat(4))
