@@ -1,5 +1,7 @@
+import extra/tui
+import ./docking
 import ./missions { Mission }
-import ./orbit { Craft }
+import ./orbit { Craft, Thruster }
 
 fn screen_after(flight: Flight, ending: Ending) -> Text {
   var session = ui.Session.new((80, 24))
@@ -39,6 +41,42 @@ test "at any contact, the speeds on the screen agree" (inward: Inward, sideways:
   }
 
   expect F64(at_contact) == (flight.craft.velocity.length() * 1000.0).ceil()
+}
+
+type Taps = Int where 0 <= it <= 15
+
+// A thruster, how many pulses, and the seconds to coast after them.
+type Burn = (Thruster, Taps, u8)
+
+// Also returns the second and the speed, in mm/s rounded up, at the start and the end of each
+// second flown, and as the craft is left.
+fn fly(mission: Mission, burns: [Burn]) -> (Flight, List<(Int, Int)>) {
+  var flight = Flight.new(mission), flown = List<Craft>()
+  for (thruster, taps, wait) in burns.first_items(8) {
+    for _ in 0..taps { flight.fire(thruster) }
+    for _ in 0..wait {
+      flown.push(flight.craft)
+      flight.step()
+      flown.push(flight.craft)
+    }
+  }
+
+  flown.push(flight.craft)
+  (flight, flown.map(craft => (craft.age, docking.speed_mm(craft.velocity.length(), craft.age))))
+}
+
+test "the top speed is the highest of every second flown" (burns: [Burn]) {
+  (flight, speeds) = fly(missions.all[each(0..missions.all.size)], burns)
+  screen = screen_after(flight, flight.ending else :called_off)
+  expect tenths_after(screen, "Speed, up to") == speeds.map(((_, mm)) => mm).max()
+}
+
+test "the speed chart is that of every second flown" (burns: [Burn]) {
+  (flight, speeds) = fly(missions.all[each(0..missions.all.size)], burns)
+  var session = ui.Session.new((60, 12)), expected = tui.Frame.new((60, 12))
+  shown = session.render((edit provider) => with ui.View = edit provider { speed_chart(flight) })
+  chart.draw(edit expected, "", speeds.map(((second, mm)) => (second, F64(mm))), palette.approach)
+  expect shown.runs()[1..] == expected.runs()[1..]
 }
 
 // A row of the checklist as a player reads it. The numbers are in units of their last digit.
