@@ -33,6 +33,8 @@
 - "Speed at contact" is the craft's whole speed, so it can be above the closing speed. It's rounded up
   to the tenth at every kind of contact, as is the top speed in the speed chart's title. The "Moving"
   lines are rounded to the nearest tenth.
+- The top speed and the chart cover the start and the end of every second flown, and the craft as it's
+  left. A speed that's only tried in a pause, and taken back, doesn't count.
 - Touching any other port is a collision. A craft more than 1,000 m from the station is lost.
 - An empty tank doesn't end a mission, since the craft may still coast in.
 - The forecast looks one orbit ahead.

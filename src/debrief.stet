@@ -4,7 +4,7 @@ import extra/term_ui as ui
 import extra/tui { Run }
 import ./app { App }
 import ./chart
-import ./flight { Flight, TrackPoint }
+import ./flight { Flight, Speed }
 import ./instruments { figure }
 import ./map
 import ./missions { Ending, radar_range }
@@ -63,7 +63,7 @@ fn report(flight: Flight, ending: Ending) {
     is_par = ending is :docked(_) and flight.pulses.size <= flight.mission.par
     figure("Par", if is_par { "★ {flight.mission.par}" } else { "{flight.mission.par}" })
     figure("Speed at contact", match ending {
-      :docked(_) | :bounced(_) | :hit(_) => speed_at(flight.track_point())
+      :docked(_) | :bounced(_) | :hit(_) => speed_text(flight.speed())
       :lost | :called_off => "no contact"
     })
 
@@ -87,14 +87,14 @@ fn fuel_chart(flight: Flight) {
 }
 
 fn speed_chart(flight: Flight) {
-  track = flight.track + [flight.track_point()]
-  fastest = track.max_by(point => point.speed) else panic("it has the last point at least")
-  title = "Speed, up to {speed_at(fastest)}"
-  points: List<(Int, F64)> = track.map(point => (point.second, point.speed))
+  speeds = flight.speeds + [flight.speed()]
+  top = speeds.max_by(speed => speed.mm) else panic("it has the last speed at least")
+  title = "Speed, up to {speed_text(top)}"
+  points: List<(Int, F64)> = speeds.map(speed => (speed.second, F64(speed.mm)))
   ui.canvas((edit frame) => chart.draw(edit frame, title, points, palette.approach))
 }
 
-fn speed_at(point: TrackPoint) -> Text { "{units.decimal(point.speed_mm(), 1)} cm/s" }
+fn speed_text(speed: Speed) -> Text { "{units.decimal(speed.mm, 1)} cm/s" }
 
 fn describe(ending: Ending) -> (Str, Text) {
   match ending {

@@ -8,10 +8,8 @@ const track_spacing = 0.2
 
 pub data Pulse { thruster: Thruster, second: Size, position: Vector }
 
-pub data TrackPoint { second: Size, position: Vector, speed: F64 }
-
-// Rounded up as the closing speed is, so that the whole never reads lower than that part of it.
-pub fn TrackPoint.speed_mm(self) -> Int { docking.speed_mm(@speed, @second) }
+// How the craft's whole speed read at this second, in mm/s.
+pub data Speed { second: Size, mm: Int }
 
 pub type Flight {
   pub readonly mission: Mission,
@@ -19,7 +17,8 @@ pub type Flight {
   pub readonly fuel: Size,
   pub readonly seconds: Size = 0,
   pub readonly pulses: List<Pulse> = [],
-  pub readonly track: List<TrackPoint> = [],
+  pub readonly track: List<Vector> = [],
+  pub readonly speeds: List<Speed> = [],  // each change in the speed that it has flown at
   pub readonly ending: Ending? = none,
 }
   // Every unit that has left the tank is one pulse.
@@ -33,7 +32,8 @@ pub type Flight {
 
 pub fn Flight.new(take mission: Mission) -> Flight {
   claim identical(result.mission, old mission) and identical(result.craft, (old mission).start)
-  claim result.pulses.is_empty() and result.track.is_empty() and result.ending is none
+  claim result.pulses.is_empty() and result.track.is_empty() and result.speeds.is_empty()
+  claim result.ending is none
 
   Flight { craft: mission.start, fuel: mission.fuel, mission }
 }
@@ -50,6 +50,7 @@ pub spec fn Flight.is_after_firing(self, before: Flight, thruster: Thruster) -> 
     and @seconds == before.seconds
     and identical(@mission, before.mission)
     and identical(@track, before.track)
+    and identical(@speeds, before.speeds)
 }
 
 // Fires one pulse, unless the tank is empty or the mission is over.
@@ -74,12 +75,19 @@ pub fn Flight.step(edit self) {
   }
 
   if @ending is not none { return }
-  is_recorded =
-    @track.last() is some(last) and (@craft.position - last.position).length() < track_spacing
-  if not is_recorded { @track.push(@track_point()) }
+  is_recorded = @track.last() is some(last) and (@craft.position - last).length() < track_spacing
+  if not is_recorded { @track.push(@craft.position) }
+
+  // A pulse changes the speed between two seconds, so it's noted at both ends of each.
+  note_change(edit @speeds, @speed())
   @craft = @craft.after_second()
   @seconds += 1
   @ending = @mission.ending_at(@craft)
+  note_change(edit @speeds, @speed())
+}
+
+fn note_change(edit speeds: List<Speed>, speed: Speed) {
+  if speeds.last()?.mm != speed.mm { speeds.push(speed) }
 }
 
 // The ending that this flight has if it's left alone for this many seconds, and lasts that long.
@@ -123,9 +131,10 @@ pub proof fn coasts_agree(start: Flight, one: Flight, other: Flight) {
   claim if one.ending is not none { other.seconds <= one.seconds }
 }
 
-// The craft as it is now, which the track doesn't have yet.
-pub fn Flight.track_point(self) -> TrackPoint {
-  TrackPoint { second: @seconds, position: @craft.position, speed: @craft.speed() }
+// The speed now. It's rounded up as the closing speed is, so that the whole never reads lower than
+// that part of it.
+pub fn Flight.speed(self) -> Speed {
+  Speed { second: @seconds, mm: docking.speed_mm(@craft.speed(), @seconds) }
 }
 
 // The speed at contact never reads lower than the closing speed that's recorded with it.
@@ -133,7 +142,7 @@ pub proof fn contact_speed_covers_closing(flight: Flight) {
   require flight.craft.is_under_km_per_second()
 
   claim if flight.ending is some(:docked(reading) | :bounced(reading)) {
-    flight.track_point().speed_mm() >= reading.closing_mm
+    flight.speed().mm >= reading.closing_mm
   }
 
   docking.whole_speed_covers_closing(flight.craft, flight.mission.berth)

@@ -65,11 +65,11 @@ test "nothing changes once a mission is over" {
   expect flight == docked
 }
 
-test "the track follows the craft, and doesn't grow while it's still" {
+test "the track and the speeds follow the craft, and don't grow while it's still" {
   var still = Flight.new(missions.all[0]), moving = flight_from(gentle)
   still.coast(1000)
   moving.coast(1000)
-  expect still.track == [TrackPoint { second: 0, position: still.craft.position, speed: 0.0 }]
-  expect moving.track[0].position == gentle.position and moving.track[0].speed.is_near(0.05, 1e-12)
-  expect (moving.track[moving.track.size - 1].position - moving.craft.position).length() < 0.3
+  expect still.track == [still.craft.position] and still.speeds == [Speed { second: 0, mm: 0 }]
+  expect moving.track[0] == gentle.position and moving.speeds[0] == Speed { second: 0, mm: 50 }
+  expect (moving.track[moving.track.size - 1] - moving.craft.position).length() < 0.3
 }

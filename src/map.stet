@@ -37,8 +37,7 @@ pub fn draw_flight(
   var dots = Dots.new(frame.columns, frame.rows)
   label_port(edit frame, camera, flight.mission)
   draw_guides(edit dots, camera, flight.mission)
-  trail = flight.track.last_items(trail_points).map(point => point.position)
-  draw_line(edit dots, camera, trail, palette.trail)
+  draw_line(edit dots, camera, flight.track.last_items(trail_points), palette.trail)
   draw_forecast(edit dots, camera, forecast)
   draw_station(edit dots, camera, flight.mission)
   dots.paint(edit frame)
@@ -52,7 +51,7 @@ pub fn draw_flight(
 
 // The whole of a flight, from its start, with a mark wherever a thruster fired.
 pub fn draw_approach(edit frame: Frame, flight: Flight) {
-  path = flight.track.map(point => point.position) + [flight.craft.position]
+  path = flight.track + [flight.craft.position]
   camera = Camera.fitting(path + [flight.mission.berth.face], (frame.columns, frame.rows), 0.85)
   var dots = Dots.new(frame.columns, frame.rows)
   draw_line(edit dots, camera, path, palette.approach)

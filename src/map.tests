@@ -208,8 +208,8 @@ test "the plot of any approach has the whole path that was flown, and nothing el
   var frame = Frame.new(cells)
   draw_approach(edit frame, flight)
   picture = Picture.of(frame, palette.approach)
-  tracked = flight.track.map(point => point.position)
-  camera = Camera.fitting(tracked + [flight.craft.position, flight.mission.berth.face], cells, 0.85)
+  camera =
+    Camera.fitting(flight.track + [flight.craft.position, flight.mission.berth.face], cells, 0.85)
   on_path = Set.of(places.map(place => camera.dot_at(place)))
 
   // The plot joins points of the track with straight lines, so it may be a dot or two to one side.
