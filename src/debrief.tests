@@ -79,6 +79,24 @@ test "the speed chart is that of every second flown" (burns: [Burn]) {
   expect shown.runs()[1..] == expected.runs()[1..]
 }
 
+test "the fuel chart is what had left the tank at every second" (burns: [Burn]) {
+  var flight = Flight.new(missions.all[each(0..missions.all.size)])
+  var spent: List<(Int, F64)> = [(0, 0.0)]
+  for (thruster, taps, wait) in burns.first_items(8) {
+    for _ in 0..taps { flight.fire(thruster) }
+    for _ in 0..=wait {
+      spent.push((flight.seconds, F64(flight.mission.fuel - flight.fuel)))
+      flight.step()
+    }
+  }
+
+  spent.push((flight.seconds, F64(flight.mission.fuel - flight.fuel)))
+  var session = ui.Session.new((100, 12)), expected = tui.Frame.new((47, 12))
+  shown = session.render((edit provider) => with ui.View = edit provider { fuel_chart(flight) })
+  chart.draw(edit expected, "Fuel spent over time", spent, palette.pulse)
+  expect shown.text() == expected.text()
+}
+
 // A row of the checklist as a player reads it. The numbers are in units of their last digit.
 data Row { is_ticked: Bool, has_minus: Bool, amount: Int, limit: Int }
 

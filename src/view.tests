@@ -8,6 +8,7 @@ import ./map
 import ./missions
 import ./orbit { Thruster }
 import ./solutions { solutions }
+import ./units
 
 const up = "\x1b[A"
 const down = "\x1b[B"
@@ -260,6 +261,47 @@ test "a flight ends when and how the forecast's words say" {
 
   expect said.any(((_, words)) => outlook.contains("{words} in {time}"))
   expect game.panel_from("AT CONTACT").first_items(4).join(" ") == foreseen
+}
+
+type Taps = Int where -12 <= it <= 12
+
+test "the nearest pass is as near and as soon as the forecast's words say" (
+  ahead: Taps,
+  rise: Taps,
+) {
+  var game = Game.flying(mission: each(1..=6))
+  game.press((if ahead > 0 { right } else { left }).repeat(ahead.abs()))
+  game.press((if rise > 0 { up } else { down }).repeat(rise.abs()))
+
+  // From the craft's rim to the middle of the port, for a lap.
+  var flight = game.flight()
+  var gaps: List<F64> = [(flight.craft.position - flight.mission.berth.face).length() - 2.0]
+  while flight.ending is none and flight.seconds < 92 * 60 {
+    flight.step()
+    gaps.push((flight.craft.position - flight.mission.berth.face).length() - 2.0)
+  }
+
+  if flight.ending is some(:docked(_) | :bounced(_) | :hit(_)) { return }
+  least = gaps.min() else panic("it has the start at least")
+  outlook = game.panel_from("IF YOU COAST").join(" ")
+
+  // A closed loop ends where it began, to within the error of floats, so two seconds may tie.
+  var true_words = List<Text>()
+  for second, gap in gaps {
+    if gap > least + 1e-9 { continue }
+    (far, time) = (units.distance(gap), units.clock(second))
+    true_words.push(
+      if second == 0 {
+        "You get no nearer this lap"
+      } else if second == 92 * 60 {
+        "You're {far} from the port in {time}"
+      } else {
+        "You miss the port by {far} in {time}"
+      }
+    )
+  }
+
+  expect true_words.any(words => outlook.contains(words))
 }
 
 // The map's own tests check its dots.
