@@ -4,6 +4,13 @@
 - Backing away at under 0.1 cm/s rounds up to zero (rule 8), which looked within the limits (rule 1),
   yet a touch while backing away is a bounce. To keep all three, it now reads "-0.0" with a ✗, and
   bounces. It used to dock. Should so slight a retreat dock after all?
+- Should contact be judged at the instant of touch? It's judged at the end of that second, which bends
+  rules 1 and 5. In mission 1, → 18 times and at 3:07 ← 10 and ↓ 38 times first touches the port 1.32 m
+  off its axis, past the limit of 1.20, but has slid to 1.10 by the end of the second, and docks. A fast
+  craft's rim can also clip a corner unharmed, by about 2 cm in mission 1. Judging at the instant would
+  close both, and change the readings at contact, and so the verdict, of flights near a limit.
+- Should sideways speed and spin have limits? SPEC.md names none, so a craft can dock while sliding at
+  43 cm/s (mission 1: → 8 and ↓ 4 times, and at 6:29 ← 5 and ↑ 40) or spinning at 12 °/s (→ 9, ↓ 4, a 61).
 
 ## Rules that must always hold
 1. I dock only if my position, angle and closing speed are all within the limits on the screen. If

@@ -27,16 +27,17 @@ calls that return, so they don't rule out a panic.
   speed are all within the mission's limits, and it isn't backing away. Any other touch of just the
   port is a bounce, and a touch of anything else is a collision that names a thing touched. A craft
   that touches nothing flies on, unless it's over 1,000 m away. All of that is judged at the end of
-  each second.
+  each second, and not at the instant of touch.
 - The offset and the closing speed read as the flight's own numbers rounded up, and no higher, after
   a tiny allowance for the error of floats. NOTES.md gives its size. In a flight of up to 100 days,
   that never lets a craft dock that's 0.1 mm past the limit on its offset, 0.001 mm/s too fast, or
   backing away at 0.001 mm/s. Nor can one dock at any angle past its limit.
 - The speed at contact never reads lower than the closing speed, at up to 1 km/s.
-- A flight that's left alone is where its forecast says at every second, and ends as it says. That
-  holds at every clock speed, and through any pauses and changes of speed.
+- A flight that's left alone is where its forecast says at every second of the next orbit, and ends as
+  it says. That holds at every clock speed, and through any pauses and changes of speed.
 - Until the mission is over, each tick flies for as long as its speed says, and not at all in a
   pause. The speed is the chosen one, held to 50 or 10 for a tick that starts near the port.
+  Slowing down always gives the next speed below the one in force, until that's real time.
 - Every pulse costs exactly one unit of fuel, nothing else costs any, and an empty tank fires nothing.
   A pulse takes no time and doesn't move the craft or end the mission.
 - Over one second, a craft in a circular orbit keeps its height, and falls behind or pulls ahead by
@@ -48,15 +49,17 @@ calls that return, so they don't rule out a panic.
 - The geometry under those rules: what counts as touching, which is compared with an exact model,
   where each port is and how far away, and that a craft can dock at every corner of its limits.
 - That no craft is fast enough to pass through something between two seconds.
-- The size of a pulse, and that any other or longer motion is that of a real orbit. It's compared
-  with a separate model of Newton's gravity.
+- The size and direction of a pulse, and that any other or longer motion is that of a real orbit. It's
+  compared with a separate model of Newton's gravity.
 - That the allowance covers that error, so that an exact speed or offset reads as itself, and a craft
   at rest isn't backing away. Readings are compared with an exact model, on flights of up to 100 laps.
-- That the speed at contact is the craft's whole speed, and that the top speed is never below it.
+- That the speed at contact is the craft's whole speed, and that the top speed and both charts match
+  every second flown.
 - That every mission can be won within its par, through the keys.
 - The keys, the timer and everything on the screen. Tests read the screen back, to see that the
   verdict follows from the numbers shown, that the forecast's words come true, and that its dots and
-  the plot of the approach cover the path that's flown and nothing else.
+  the plot of the approach cover the path that's flown and nothing else. They also press each of the
+  flight's keys just after a mission ends, to see that the plot stays.
 
 ## What's checked at run time
 Indexes, overflow and a few conditions on values, such as that a mission's craft starts at age 0, are
