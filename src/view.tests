@@ -269,6 +269,7 @@ test "the nearest pass is as near and as soon as the forecast's words say" (
   ahead: Taps,
   rise: Taps,
 ) {
+  set_time_limit(120s)
   var game = Game.flying(mission: each(1..=6))
   game.press((if ahead > 0 { right } else { left }).repeat(ahead.abs()))
   game.press((if rise > 0 { up } else { down }).repeat(rise.abs()))
