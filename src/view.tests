@@ -392,6 +392,72 @@ test "touching the port while backing away at under 1 mm/s is a bounce, and the 
   expect game.shows("✓ Offset m") and game.shows("✓ Angle °")
 }
 
+// Flies the first mission through the keys. After the last burn the forecast has to say `words`,
+// and the flight then has to end at that second, with the readings foreseen and all of `texts`
+// shown.
+fn expect_ending(burns: [(Int, Thruster, Int)], words: Str, second: Int, texts: [Str]) {
+  var game = Game.flying()
+  game.fly(burns)
+  outlook = game.panel_from("IF YOU COAST").join(" ")
+  foreseen = game.panel_from("AT CONTACT").first_items(4).join(" ")
+  expect outlook.contains("{words} in {units.clock(second - game.flight().seconds)}")
+
+  game.coast_to_end()
+  expect game.shows("Flight time {units.clock(second)}")
+  expect game.panel_from("AT CONTACT").first_items(4).join(" ") == foreseen
+  for text in texts { expect game.shows(text) }
+}
+
+test "a craft that touches the port too far off its axis bounces, though it's sliding inward" {
+  burns: List<(Int, Thruster, Int)> = [(0, :ahead, 18), (187, :back, 10), (187, :down, 38)]
+  texts = ["BOUNCED OFF", "✗ Offset m 1.33 1.20", "✓ Closing cm/s 7.7 12.0"]
+  expect_ending(burns, "You bounce off", 207, texts)
+}
+
+test "a craft that touches the port within its limits docks, though it's sliding outward" {
+  texts = ["DOCKED", "Offset m 1.19", "Closing cm/s 9.8", "Speed at contact 10.4 cm/s"]
+  expect_ending([(0, :ahead, 10), (0, :down, 2), (90, :down, 2)], "You dock", 334, texts)
+}
+
+test "a craft that touches the port a hair too fast bounces, though it's slowing down" {
+  texts = ["BOUNCED OFF", "✓ Offset m 0.02 1.20", "✗ Closing cm/s 12.1 12.0"]  // It's 12.002.
+  expect_ending([(0, :ahead, 12), (0, :down, 4), (210, :up, 1)], "You bounce off", 274, texts)
+}
+
+test "a spinning craft is judged by its angle as it touches the port" {
+  burns: List<(Int, Thruster, Int)> = [(0, :ahead, 9), (0, :down, 4)]
+  texts = ["DOCKED", "13 of 80", "Offset m 1.14", "Closing cm/s 9.3", "Speed at contact 9.9 cm/s"]
+  expect_ending(burns, "You dock", 354, texts)
+
+  spinning = burns + [(0, Thruster.turn_left, 61)]
+  expect_ending(spinning, "You bounce off", 354, ["BOUNCED OFF", "✗ Angle ° 10.2 10.0"])
+}
+
+test "of two things that are touched in one second, the first decides the ending" {
+  texts = ["BOUNCED OFF", "Offset m 3.48", "Closing cm/s 72.3"]
+  expect_ending([(0, :ahead, 73), (0, :up, 3)], "You bounce off", 50, texts)
+
+  hit = "You hit a solar panel"
+  expect_ending([(0, :ahead, 61), (0, :down, 12)], hit, 71, ["COLLISION", hit])
+}
+
+test "the speed at contact and the top speed are those of the touch" {
+  texts = ["COLLISION", "Speed at contact 12.6 cm/s", "Speed, up to 12.6 cm/s"]  // It's 12.599.
+  expect_ending([(0, :ahead, 12)], "You hit a solar panel", 381, texts)
+}
+
+// It brakes short of the port and slides along its face, and is closing at 0.003 cm/s as it
+// touches.
+test "a craft that touches the port just before it would back away docks" {
+  burns: List<(Int, Thruster, Int)> = [
+    (0, :ahead, 16),
+    (0, :down, 11),
+    (182, :back, 16),
+    (182, :up, 18),
+  ]
+  expect_ending(burns, "You dock", 282, ["DOCKED", "Offset m 0.02", "✓ Closing cm/s 0.1 12.0"])
+}
+
 test "late taps leave the plot alone, and r starts afresh" {
   var game = Game.flying()
   game.press("{up}+ q")
