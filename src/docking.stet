@@ -2,7 +2,7 @@
 //
 // A reading is in whole units, rounded against the player. The screen shows these same numbers, so
 // a docking is never refused for a digit that isn't shown, nor allowed by rounding.
-import ./orbit { Craft, Heading, full_turn }
+import ./orbit { Craft, Heading, full_turn, whole }
 import ./station { Berth }
 
 pub data Reading {
@@ -31,13 +31,13 @@ pub fn Reading.of(craft: Craft, berth: Berth) -> Reading {
   claim F64(result.offset_cm) == (offset_cm - F64(craft.age + 10) * 1e-10).ceil()
   claim F64(result.closing_mm) == (closing_mm - F64(craft.age + 10) * 2e-12).ceil()
   claim result.is_backing_away == (closing_mm < -(F64(craft.age + 10) * 2e-12))
-  claim result.angle_tenths == angle_between(craft.heading, berth.heading)
+  claim result.angle_tenths == angle_from(craft, berth.heading)
 
   offset = berth.outward.cross(craft.position - berth.face).abs()
   closing = -berth.outward.dot(craft.velocity)
   Reading {
     offset_cm: round_up(offset * 100.0 - offset_error(craft.age)),
-    angle_tenths: angle_between(craft.heading, berth.heading),
+    angle_tenths: angle_from(craft, berth.heading),
     closing_mm: speed_mm(closing, craft.age),
     is_backing_away: closing * 1000.0 < -speed_error(craft.age),
   }
@@ -79,13 +79,15 @@ fn round_up(amount: F64) -> Int {
     else panic("a mission ends long before a distance or a speed is this large")
 }
 
-// The shorter way around.
-fn angle_between(a: Heading, b: Heading) -> Int {
-  claim 0 <= result <= 1800
-  claim (a + result) % 3600 == b or (b + result) % 3600 == a
+// The shorter way around, in tenths of a degree, rounded up.
+fn angle_from(craft: Craft, heading: Heading) -> Int {
+  spec left = ((craft.heading - heading) * whole + craft.past_heading).floor_mod(3600 * whole)
 
-  apart = (a - b).abs()
-  min(apart, full_turn - apart)
+  claim 0 <= result <= 1800
+  claim (result - 1) * whole < min(left, 3600 * whole - left) <= result * whole
+
+  apart = ((craft.heading - heading) * whole + craft.past_heading).abs()
+  min(apart, full_turn * whole - apart).ceil_div(whole)
 }
 
 pub fn Limits.allows_offset(self, reading: Reading) -> Bool { reading.offset_cm <= @offset_cm }

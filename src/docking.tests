@@ -23,6 +23,20 @@ test "rounding never brings a craft within the limits" {
   expect not limits.allows_offset(reading) and not limits.allows_closing(reading)
 }
 
+test "an angle between two tenths rounds up, on either side of the axis" {
+  (heading, spin, part, tenths) = each(
+    (50, 2, 1, 51),
+    (50, -2, 1, 50),
+    (3550, -2, 1, 51),
+    (3550, 2, 1, 50),
+    (49, 2, whole / 2, 50),
+    (0, -2, whole / 4, 1),
+    (1799, 2, whole * 3 / 4, 1800),
+  )
+  craft = Craft { position: vec2(-26.0, 0.0), heading, spin }.after(part)
+  expect Reading.of(craft, :rear).angle_tenths == tenths
+}
+
 test "a reading may be at every limit, but not past any one" {
   edge = Reading { offset_cm: 100, angle_tenths: 50, closing_mm: 80 }
   expect limits.allows(edge)

@@ -17,12 +17,18 @@ pub const full_turn = 3600
 // Counterclockwise from straight ahead.
 pub type Heading = Int where 0 <= it < full_turn
 
+// A part of a second or of a tenth of a degree, in trillionths. In a trillionth of a second, no
+// craft moves as far as a reading can tell.
+pub const whole = 1_000_000_000_000
+pub type Fraction = Int where 0 <= it <= whole
+
 pub data Craft {
   position: Vector,
   velocity: Vector = vec2(0.0, 0.0),
   heading: Heading = 0,
-  spin: Int = 0,  // the change in heading each second
-  age: Size = 0,  // the seconds flown, each of which adds a little error to the floats
+  past_heading: Fraction = 0,  // how much further it points, if it was stopped between two seconds
+  spin: Int = 0,               // the change in heading each second
+  age: Size = 0,               // the seconds begun, each of which adds a little error to the floats
 }
 
 // What one pulse adds to the velocity and to the spin.
@@ -62,30 +68,40 @@ pub fn Craft.nose(self) -> Vector {
   vec2(angle.cos(), angle.sin())
 }
 
-const sine = lap_rate.sin()
-const cosine = lap_rate.cos()
+// A forecast flies thousands of whole seconds for each frame, so their turn is worked out once.
+const turn_in_second = (lap_rate.sin(), lap_rate.cos())
 
-// Coasts for one second. This is the exact solution of the Clohessy-Wiltshire equations, and not an
-// approximation of it, so a path that should close does so on every lap.
-pub fn Craft.after_second(self) -> Craft {
+// Coasts for this much of a second, which counts whole in the craft's age. This is the exact
+// solution of the Clohessy-Wiltshire equations, and not an approximation of it, so a path that
+// should close does so on every lap.
+pub fn Craft.after(self, part: Fraction) -> Craft {
+  claim result.age == @age + 1
+
+  time = F64(part) / F64(whole)
+  angle = lap_rate * time
+  (sine, cosine) = if part == whole { turn_in_second } else { (angle.sin(), angle.cos()) }
   (x, y) = (@position.x, @position.y)
   (ahead, up) = (@velocity.x, @velocity.y)
   swerve = 2.0 * (1.0 - cosine) / lap_rate
+  turned = @past_heading + @spin * part
 
   Craft {
     position: vec2(
-      x + 6.0 * (sine - lap_rate) * y + (4.0 * sine / lap_rate - 3.0) * ahead - swerve * up,
+      x + 6.0 * (sine - angle) * y + (4.0 * sine / lap_rate - 3.0 * time) * ahead - swerve * up,
       (4.0 - 3.0 * cosine) * y + swerve * ahead + sine / lap_rate * up,
     ),
     velocity: vec2(
       6.0 * lap_rate * (cosine - 1.0) * y + (4.0 * cosine - 3.0) * ahead - 2.0 * sine * up,
       3.0 * lap_rate * sine * y + 2.0 * sine * ahead + cosine * up,
     ),
-    heading: (@heading + @spin).floor_mod(full_turn),
+    heading: (@heading + turned.floor_div(whole)).floor_mod(full_turn),
+    past_heading: turned.floor_mod(whole),
     spin: @spin,
     age: @age + 1,
   }
 }
+
+pub fn Craft.after_second(self) -> Craft { @after(whole) }
 
 pub spec fn Craft.after_seconds(self, seconds: Int) -> Craft {
   if seconds <= 0 { self } else { @after_seconds(seconds - 1).after_second() }

@@ -35,6 +35,15 @@ test "a turn goes on, past a full circle, until the opposite pulse stops it" {
   expect coasted(turned.after_pulse(:turn_left), 100).heading == 2700
 }
 
+test "parts of a second add up to the whole of it" (first: Fraction, spin: i8, ahead: i8, up: i8) {
+  velocity = vec2(F64(ahead), F64(up)) / 50.0
+  start = Craft { position: vec2(-30.0, 20.0), velocity, spin }
+  (parted, unparted) = (start.after(first).after(whole - first), start.after_second())
+  expect (parted.position - unparted.position).length() < 1e-11
+  expect (parted.velocity - unparted.velocity).length() < 1e-13
+  expect parted.heading == unparted.heading and parted.past_heading == 0
+}
+
 // An independent model: the craft falls around the Earth by Newton's law, seen from the Earth's
 // center, and only at the end do we ask where it is from the station.
 fn position_by_newton(start: Craft, seconds: Int) -> Vector {
