@@ -1,3 +1,4 @@
+import vectors { vec2 }
 import extra/tui
 import ./docking
 import ./missions { Mission }
@@ -142,4 +143,19 @@ test "at the port, the verdict is just what the numbers on the screen say" (
 
   expect screen.contains(if rows.all(row => row.is_ticked) { "DOCKED" } else { "BOUNCED OFF" })
   expect rows[2].has_minus == (berth.outward.dot(flight.craft.velocity) > 1e-12)
+}
+
+// Only a corner of the port can be met that way, by a craft that's sliding across it.
+test "touching the port while backing away at under 1 mm/s is a bounce, and the screen says why" {
+  start = Craft { position: vec2(-25.9, 2.15), velocity: vec2(-0.0005, -0.05) }
+  limits = docking.Limits { ..missions.all[0].limits, offset_cm: 300 }
+  var flight = Flight.new(Mission { ..missions.all[0], start, limits })
+  flight.step()
+  expect -0.001 < flight.craft.velocity.x < -0.00001
+
+  screen = screen_after(flight, flight.ending else panic("it touched nothing"))
+  expect screen.contains("BOUNCED OFF")
+  expect row_of(screen, "Closing cm/s")
+    == Row { is_ticked: false, has_minus: true, amount: 0, limit: 120 }
+  expect row_of(screen, "Offset m").is_ticked and row_of(screen, "Angle °").is_ticked
 }

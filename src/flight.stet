@@ -1,4 +1,5 @@
 // One attempt at a mission. Only this module can move the craft, spend its fuel or end the attempt.
+import ./contact
 import ./docking
 import ./missions { Ending, Mission }
 import ./orbit { Craft, Thruster, Vector }
@@ -63,12 +64,12 @@ pub fn Flight.fire(edit self, thruster: Thruster) {
   @craft = @craft.after_pulse(thruster)
 }
 
-// Flies on for one second, unless the mission is over.
+// Flies on for one second or until a touch, unless the mission is over. Either counts as a second.
 pub fn Flight.step(edit self) {
   claim @fuel == old @fuel and identical(@pulses, old @pulses) and identical(@mission, old @mission)
   claim if old @ending is none {
     @seconds == old @seconds + 1
-      and identical(@craft, (old @craft).after_second())
+      and identical(@craft, contact.after_second(@mission, old @craft))
       and @ending == @mission.ending_at(@craft)
   } else {
     identical(self, old self)
@@ -80,7 +81,7 @@ pub fn Flight.step(edit self) {
 
   // A pulse changes the speed between two seconds, so it's noted at both ends of each.
   note_change(edit @speeds, @speed())
-  @craft = @craft.after_second()
+  @craft = contact.after_second(@mission, @craft)
   @seconds += 1
   @ending = @mission.ending_at(@craft)
   note_change(edit @speeds, @speed())
@@ -90,9 +91,14 @@ fn note_change(edit speeds: List<Speed>, speed: Speed) {
   if speeds.last()?.mm != speed.mm { speeds.push(speed) }
 }
 
+// The craft as it is if this flight is left alone for this many seconds, and lasts that long.
+pub spec fn Flight.craft_after(self, seconds: Int) -> Craft {
+  contact.after_seconds(@mission, @craft, seconds)
+}
+
 // The ending that this flight has if it's left alone for this many seconds, and lasts that long.
 pub spec fn Flight.ending_after(self, seconds: Int) -> Ending? {
-  if seconds <= 0 { @ending } else { @mission.ending_at(@craft.after_seconds(seconds)) }
+  if seconds <= 0 { @ending } else { @mission.ending_at(@craft_after(seconds)) }
 }
 
 // Whether this is what an earlier flight becomes when it's left alone. It has taken one step for
@@ -100,7 +106,7 @@ pub spec fn Flight.ending_after(self, seconds: Int) -> Ending? {
 pub spec fn Flight.has_coasted_from(self, earlier: Flight) -> Bool {
   flown = @seconds - earlier.seconds
   flown >= 0
-    and identical(@craft, earlier.craft.after_seconds(flown))
+    and identical(@craft, earlier.craft_after(flown))
     and @ending == earlier.ending_after(flown)
     and @fuel == earlier.fuel
     and identical(@pulses, earlier.pulses)
@@ -116,7 +122,7 @@ pub proof fn coasts_join(first: Flight, second: Flight, third: Flight) {
 
   spec earlier = second.seconds - first.seconds
   prove every later in 0..=third.seconds - second.seconds {
-    identical(second.craft.after_seconds(later), first.craft.after_seconds(earlier + later))
+    identical(second.craft_after(later), first.craft_after(earlier + later))
   }
 }
 

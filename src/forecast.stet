@@ -1,15 +1,16 @@
 // Where a flight will go if no thruster is fired.
+import ./contact
 import ./flight { Flight }
 import ./missions { Ending }
 import ./orbit { Craft, Vector, lap_seconds }
 
-// `path` has the craft now and after each second, for a lap or until `ending`.
+// `path` has the craft now and after each second, for a lap or until the instant of `ending`.
 pub data Forecast { path: List<Craft>, ending: Ending? }
 
 // Whether the path is the flight's own when it's left alone, and passes no ending before its last.
 spec fn is_coasting(flight: Flight, path: [Craft]) -> Bool {
   path.size >= 1
-    and every second in 0..path.size { identical(path[second], flight.craft.after_seconds(second)) }
+    and every second in 0..path.size { identical(path[second], flight.craft_after(second)) }
     and every second in 0..path.size - 1 { flight.ending_after(second) is none }
 }
 
@@ -26,7 +27,7 @@ pub fn Forecast.of(flight: Flight) -> Forecast {
   while ending is none and path.size <= lap_seconds {
     invariant is_coasting(flight, path) and ending == flight.ending_after(path.size - 1)
 
-    next = path[path.size - 1].after_second()
+    next = contact.after_second(flight.mission, path[path.size - 1])
     path.push(next)
     ending = flight.mission.ending_at(next)
   }

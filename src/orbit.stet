@@ -103,10 +103,6 @@ pub fn Craft.after(self, part: Fraction) -> Craft {
 
 pub fn Craft.after_second(self) -> Craft { @after(whole) }
 
-pub spec fn Craft.after_seconds(self, seconds: Int) -> Craft {
-  if seconds <= 0 { self } else { @after_seconds(seconds - 1).after_second() }
-}
-
 // A craft in a circular orbit of its own, which keeps its height.
 pub fn Craft.circling_at(position: Vector) -> Craft {
   Craft { position, velocity: vec2(-1.5 * lap_rate * position.y, 0.0) }
