@@ -430,6 +430,13 @@ test "of two things that are touched in one second, the first decides the ending
   expect_ending([(0, :ahead, 61), (0, :down, 12)], hit, 71, ["COLLISION", hit])
 }
 
+test "a rim that goes 3 mm into a corner hits it, and one that passes 1.5 cm clear flies on" {
+  hit = "You hit a solar panel"
+  texts: List<Str> = ["COLLISION", hit, "Speed at contact 29.5 cm/s"]
+  expect_ending([(0, :ahead, 21), (0, :down, 20)], hit, 170, texts)
+  expect_ending([(0, :ahead, 18), (0, :down, 18)], "You drift out of radar range", 2658, ["LOST"])
+}
+
 test "the speed at contact and the top speed are those of the touch" {
   texts = ["COLLISION", "Speed at contact 12.6 cm/s", "Speed, up to 12.6 cm/s"]  // It's 12.599.
   expect_ending([(0, :ahead, 12)], "You hit a solar panel", 381, texts)
