@@ -7,7 +7,7 @@ import ./flight { Flight }
 import ./forecast { Forecast }
 import ./missions { Mission }
 import ./orbit { Craft, Vector }
-import ./station { Rectangle }
+import ./station { Obstacle, Rectangle }
 
 data Motion { position: Vector, velocity: Vector }
 
@@ -168,4 +168,44 @@ test "a craft that flies into anything stops where it first touches" (seed: u64)
     aim = Motion { position, velocity: outward * between(edit rng, -1.0, -0.01) }
     expect_as_modeled(mission, aim, between(edit rng, 0.0, 2.0))
   }
+}
+
+// No mission's craft can reach 4 m/s, so this is well past any that a player could fly.
+const top_speed = 10.0
+
+test "a craft that skims anything touches it if it goes 1 mm in, and not if it stays 1 mm clear" (
+  seed: u64,
+) {
+  var rng = random.new(seed)
+  for mission in missions.all {
+    (position, outward) = any_touch(edit rng, mission)
+    depth = [0.00101, -0.00101, between(edit rng, -0.05, 0.05)][rng.below(3)]
+    aim = Motion {
+      position: position - outward * depth,
+      velocity: outward.perpendicular() * (between(edit rng, -1.0, 1.0).powi(3) * top_speed),
+    }
+
+    expect_as_modeled(mission, aim, between(edit rng, 0.0, 2.0))
+  }
+}
+
+test "a craft on any course and at any speed ends at the first thing that it touches" (seed: u64) {
+  var rng = random.new(seed)
+  for mission in missions.all {
+    (position, _) = any_touch(edit rng, mission)
+    course = between(edit rng, 0.0, tau)
+    velocity = vec2(course.cos(), course.sin()) * between(edit rng, 0.0, top_speed)
+    expect_as_modeled(mission, Motion { position, velocity }, between(edit rng, 0.0, 2.0))
+  }
+}
+
+test "touching the port and something else at once is a collision, and else the first decides" {
+  behind_face = each(0.0, -1e-6, 1e-6)
+  shape = Rectangle { center: vec2(-23.0 + behind_face, 0.0), half: vec2(1.0, 5.0) }
+  start = Craft { position: vec2(-26.05, 0.0), velocity: vec2(0.1, 0.0) }
+  obstacles: List<Obstacle> = [Obstacle { kind: :visitor, shape }]
+  var flight = Flight.new(Mission { ..missions.all[0], start, obstacles })
+  flight.step()
+  expect (flight.ending == :hit(:visitor)) == (behind_face <= 0.0)
+  expect (flight.ending is some(:docked(_))) == (behind_face > 0.0)
 }
