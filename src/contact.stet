@@ -1,6 +1,11 @@
 // Finds the instant at which a craft first touches something, and stops it there.
 import ./missions { Mission }
 import ./orbit { Craft, Fraction, Vector, whole }
+import ./station { craft_radius }
+
+// A stretch of path that's shorter than this, in meters, is judged by its end alone. So a graze can
+// be missed only if it's less deep than that. README.md promises 1 mm.
+const graze = 0.0005
 
 // Whether a craft here touches anything, including its own port.
 spec fn is_touching(mission: Mission, position: Vector) -> Bool {
@@ -40,7 +45,8 @@ pub spec fn after_seconds(mission: Mission, craft: Craft, seconds: Int) -> Craft
   }
 }
 
-// The first touch after `from` and up to `to`.
+// The first touch after `from` and up to `to`. It halves any stretch that may hold one, and looks
+// in the earlier half first.
 fn first_touch(mission: Mission, craft: Craft, from: Fraction, to: Fraction) -> Fraction? {
   require from < to
 
@@ -52,13 +58,20 @@ fn first_touch(mission: Mission, craft: Craft, from: Fraction, to: Fraction) -> 
     not is_touching(mission, craft.after(to).position)
   }
 
-  if not touches(mission, craft.after(to).position) { return none }
-  if to == from + 1 { return to }
+  // A craft that touched anything on the way can't have got farther from it than it has traveled.
+  travel = craft.speed_bound() * F64(to - from) / F64(whole)
+  is_last = to == from + 1
+  margin = if travel >= graze and not is_last { travel } else { 0.0 }
+  if not is_near(mission, craft.after(to).position, margin) { return none }
+  if is_last { return to }
+
   middle = (from + to) / 2
   first_touch(mission, craft, from, middle) else first_touch(mission, craft, middle, to)
 }
 
-fn touches(mission: Mission, position: Vector) -> Bool {
-  mission.berth.collar().touches_craft(position)
-    or mission.obstacles.any(obstacle => obstacle.shape.touches_craft(position))
+// Whether the rim of a craft here is within this many meters of anything.
+fn is_near(mission: Mission, position: Vector, margin: F64) -> Bool {
+  range = craft_radius + margin
+  mission.berth.collar().is_within(range, position)
+    or mission.obstacles.any(obstacle => obstacle.shape.is_within(range, position))
 }

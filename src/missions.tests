@@ -29,15 +29,15 @@ test "no mission ends at its start, or is won by doing nothing" {
   expect flown(mission, []).ending is not some(:docked(_))
 }
 
-// Contact is looked for once a second, so a craft must not cross its own width in that time. Pulses
-// aside, coasting keeps speed² - 3 (rate × height)² the same, which limits how fast it can get.
-test "no craft can go fast enough to jump over an obstacle" {
+// The tests of contact count on this, to cover every speed. Pulses aside, coasting keeps
+// speed² - 3 (rate × height)² the same, which limits how fast a craft can get.
+test "no craft can reach 4 m/s" {
   mission = all[each(0..all.size)]
   rate = 6.3 / F64(orbit.lap_seconds)
   fastest = mission.start.velocity.length()
     + Thruster.ahead.push.length() * F64(mission.fuel)
     + 1.75 * rate * radar_range
-  expect fastest < 2.0 * station.craft_radius
+  expect fastest < 4.0
 }
 
 test "a whole tank spent at a thin mast or a panel still hits it" {
@@ -48,7 +48,7 @@ test "a whole tank spent at a thin mast or a panel still hits it" {
 }
 
 // Straight from a point on a circle around the station, at up to 2.8 m/s, which is more than any
-// mission can reach there. The path is looked at twenty times as often as the flight looks.
+// mission can reach there. The path is looked at twenty times in each second.
 test "a craft's center never gets inside anything, even between two seconds" (
   bearing: u8,
   aim: (i8, i8),
@@ -82,7 +82,7 @@ test "a craft docks from every corner of its mission's limits, and bounces just 
   (berth, limits, side) = (mission.berth, mission.limits, each(-1, 1))
   excess = each((0, 0, 0), (1, 0, 0), (0, 1, 0), (0, 0, 1))
 
-  // It can get this far past the port's face in its last second.
+  // A flight stops at the port's face, but the verdict would be the same a second further in.
   for depth in [0.0, F64(limits.closing_mm) / 1000.0] {
     aside = berth.outward.perpendicular() * (F64(side * (limits.offset_cm + excess.0)) / 100.0)
     craft = Craft {

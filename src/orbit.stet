@@ -62,6 +62,14 @@ pub fn Craft.speed(self) -> F64 {
   max(@velocity.length(), max(@velocity.x.abs(), @velocity.y.abs()))
 }
 
+// A speed that the craft won't pass in its next second of coasting. Only the tide changes its
+// speed, by 3 × lap_rate² for each meter of height, and the height grows by no more than that
+// speed.
+pub fn Craft.speed_bound(self) -> F64 {
+  tide = 3.0 * lap_rate * lap_rate
+  (@velocity.length() + tide * @position.y.abs()) / (1.0 - tide)
+}
+
 // The direction that the craft points in, with a length of 1.
 pub fn Craft.nose(self) -> Vector {
   angle = tau * F64(@heading) / F64(full_turn)

@@ -44,6 +44,14 @@ test "parts of a second add up to the whole of it" (first: Fraction, spin: i8, a
   expect parted.heading == unparted.heading and parted.past_heading == 0
 }
 
+test "a craft never passes its bound on speed within a second" (height: i8, ahead: i8, up: i8) {
+  velocity = vec2(F64(ahead), F64(up)) * each(0.0001, 0.03)
+  start = Craft { position: vec2(0.0, F64(height) * 8.0), velocity }
+  for tenth in 0..=10 {
+    expect start.after(whole / 10 * tenth).speed() <= start.speed_bound()
+  }
+}
+
 // An independent model: the craft falls around the Earth by Newton's law, seen from the Earth's
 // center, and only at the end do we ask where it is from the station.
 fn position_by_newton(start: Craft, seconds: Int) -> Vector {

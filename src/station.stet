@@ -12,13 +12,16 @@ fn rectangle(center: (F64, F64), size: (F64, F64)) -> Rectangle {
   Rectangle { center: vec2(center.0, center.1), half: vec2(size.0, size.1) / 2.0 }
 }
 
-// The distance from a point to the nearest edge, or 0 if it's inside.
-pub fn Rectangle.distance_to(self, point: Vector) -> F64 {
-  ((point - @center).abs() - @half).max(vec2(0.0, 0.0)).length()
+// Whether a point is inside, or no farther than `range` from the nearest edge.
+pub fn Rectangle.is_within(self, range: F64, point: Vector) -> Bool {
+  apart = (point - @center).abs() - @half
+
+  // Most points are far off, and a forecast asks of thousands, so the cheap tests come first.
+  apart.x <= range and apart.y <= range and apart.max(vec2(0.0, 0.0)).length() <= range
 }
 
 pub fn Rectangle.touches_craft(self, position: Vector) -> Bool {
-  @distance_to(position) <= craft_radius
+  @is_within(craft_radius, position)
 }
 
 pub table Kind | title: Str {
