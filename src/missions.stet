@@ -1,7 +1,7 @@
 // The missions, and the rule for how one ends.
 import vectors { vec2 }
 import ./docking { Limits, Reading }
-import ./orbit { Craft }
+import ./orbit { Craft, whole }
 import ./station { Berth, Kind, Obstacle }
 
 // A craft that's farther than this from the station is lost, in meters.
@@ -92,13 +92,13 @@ pub proof fn no_rough_docking(mission: Mission, craft: Craft) {
     :bottom => 900
   }
 
-  spec turn = (craft.heading - facing).floor_mod(3600)
+  spec turn = ((craft.heading - facing) * whole + craft.past_heading).floor_mod(3600 * whole)
   spec is_docked = mission.ending_at(craft) is some(:docked(_))
 
   claim if is_docked { aside.abs() * 100.0 <= F64(limits.offset_cm) + 0.01 }
   claim if is_docked { -0.001 <= inward * 1000.0 <= F64(limits.closing_mm) + 0.001 }
   claim if is_docked {
-    turn <= limits.angle_tenths or 3600 - turn <= limits.angle_tenths
+    turn <= limits.angle_tenths * whole or 3600 * whole - turn <= limits.angle_tenths * whole
   }
 
   spec offset = mission.berth.outward.cross(craft.position - mission.berth.face).abs()
