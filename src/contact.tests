@@ -39,40 +39,36 @@ fn shapes_of(mission: Mission) -> List<Rectangle> {
 const seconds_flown = 3
 const slices = 250
 
-// A graze is within 1 mm of being a touch or a miss, and so may count as either.
-type Outcome = clear | graze | touch(seconds: F64)
+// When a craft first touches a shape. A graze is within 1 mm of being a touch or a miss, and so may
+// count as either. It's given the earliest time at which it could.
+data Meeting { seconds: F64, is_graze: Bool }
 
-fn outcome(mission: Mission, start: Motion) -> Outcome {
-  reach = (start.velocity.length() + 0.1) * F64(seconds_flown)
-  shapes = shapes_of(mission).filter(shape => gap(shape, start.position) < reach)
-  var first_touching: F64? = none, least = 1.0
-  for slice in 1..=seconds_flown * slices {
-    time = F64(slice) / F64(slices)
-    now = least_gap(shapes, start.after(time).position)
-    least = min(least, now)
-    if now <= 0.0 and first_touching is none { first_touching = time }
-    var late = first_touching else continue
-    if now > 0.0 { return :graze }
-    if now > -0.001 { continue }
-
-    var early = late - 1.0 / F64(slices)
-    for _ in 0..50 {
-      middle = (early + late) / 2.0
-      if least_gap(shapes, start.after(middle).position) <= 0.0 {
-        late = middle
-      } else {
-        early = middle
-      }
-    }
-
-    return :touch(late)
+fn meeting(shape: Rectangle, start: Motion) -> Meeting? {
+  if gap(shape, start.position) > (start.velocity.length() + 0.1) * F64(seconds_flown) {
+    return none
   }
 
-  if least < 0.001 { :graze } else { :clear }
-}
+  var graze: Meeting? = none, least = F64.infinity()
+  for slice in 1..=seconds_flown * slices {
+    var early = F64(slice - 1) / F64(slices), late = F64(slice) / F64(slices)
+    now = gap(shape, start.after(late).position)
+    least = min(least, now)
+    if least >= 0.001 { continue }
+    first = graze else Meeting { seconds: early, is_graze: true }
+    graze = first
+    if now > max(least, 0.0) { break }  // It's clear and drawing away.
+    if now > -0.001 { continue }
 
-fn least_gap(shapes: [Rectangle], position: Vector) -> F64 {
-  shapes.map(shape => gap(shape, position)).min() else F64.infinity()
+    early = first.seconds
+    for _ in 0..50 {
+      middle = (early + late) / 2.0
+      if gap(shape, start.after(middle).position) <= 0.0 { late = middle } else { early = middle }
+    }
+
+    return Meeting { seconds: late, is_graze: false }
+  }
+
+  graze
 }
 
 // Whether a reading is this amount rounded up, as nearly as the model can tell.
@@ -84,15 +80,16 @@ fn reads_as(reading: Int, amount: F64) -> Bool {
 // forecast end as the model does.
 fn expect_as_modeled(scene: Mission, aim: Motion, lead: F64, heading: Int = 0, spin: Int = 0) {
   start = aim.after(-lead)
-  if least_gap(shapes_of(scene), start.position) <= 0.0 { return }
+  if shapes_of(scene).any(shape => gap(shape, start.position) <= 0.0) { return }
   craft = Craft { position: start.position, velocity: start.velocity, heading, spin }
   var flight = Flight.new(Mission { ..scene, start: craft })
   before = copy flight
   for _ in 0..seconds_flown { flight.step() }
-  match outcome(scene, start) {
-    :clear => expect flight.ending is none
-    :graze => {}
-    :touch(seconds) => {
+  meetings = shapes_of(scene).filter_map(shape => meeting(shape, start))
+  match meetings.min_by(met => met.seconds) {
+    none => expect flight.ending is none
+    some(Meeting { is_graze: true, .. }) => {}
+    some(Meeting { seconds, .. }) => {
       expect flight.seconds == seconds.ceil().to_int()
       expect_contact(flight, start.after(seconds), F64(heading) + F64(spin) * seconds)
     }
@@ -118,16 +115,18 @@ fn expect_contact(flight: Flight, touch: Motion, heading: F64) {
   }
 
   some(:docked(reading) | :bounced(reading)) = flight.ending else panic("it missed the port")
-  turn = (heading - F64(berth.heading)) / 3600.0
+  turn = heading - F64(berth.heading)
   offset = berth.outward.cross(touch.position - berth.face).abs() * 100.0
-  angle = (turn - turn.round()).abs() * 3600.0
+  angle = (turn - (turn / 3600.0).round() * 3600.0).abs()
   closing = -berth.outward.dot(touch.velocity) * 1000.0
+  is_backing_away = closing < -2e-12 * F64(flight.seconds + 10)  // NOTES.md gives this allowance.
   expect reads_as(reading.offset_cm, offset) and reads_as(reading.angle_tenths, angle)
-  expect reads_as(reading.closing_mm, closing) and reading.is_backing_away == (closing < 0.0)
+  expect reads_as(reading.closing_mm, closing) and reading.is_backing_away == is_backing_away
   expect (flight.ending is some(:docked(_)))
     == (offset <= F64(limits.offset_cm)
       and angle <= F64(limits.angle_tenths)
-      and 0.0 <= closing <= F64(limits.closing_mm))
+      and closing <= F64(limits.closing_mm)
+      and not is_backing_away)
 }
 
 // Generated numbers lean toward round ones, which would tie, so these tests draw from a seed.
@@ -161,6 +160,14 @@ test "a craft that's sliding and spinning is judged as it first touches its port
   }
 }
 
+test "a craft that isn't spinning docks at just the limit on its angle" {
+  mission = missions.all[each(0..missions.all.size)]
+  berth = mission.berth
+  aim = Motion { position: berth.face + berth.outward * 2.0, velocity: berth.outward * -0.05 }
+  heading = (berth.heading + each(-1, 1) * mission.limits.angle_tenths).floor_mod(3600)
+  expect_as_modeled(mission, aim, 0.7, heading)
+}
+
 test "a craft that flies into anything stops where it first touches" (seed: u64) {
   var rng = random.new(seed)
   for mission in missions.all {
@@ -170,12 +177,15 @@ test "a craft that flies into anything stops where it first touches" (seed: u64)
   }
 }
 
+test "a craft that flies square into the side of its port isn't backing away" {
+  aim = Motion { position: vec2(-23.0, 3.5), velocity: vec2(0.0, F64(each(1..=20)) / -20.0) }
+  expect_as_modeled(Mission { ..missions.all[0], obstacles: [] }, aim, 0.7)
+}
+
 // No mission's craft can reach 4 m/s, so this is well past any that a player could fly.
 const top_speed = 10.0
 
-test "a craft that skims anything touches it if it goes 1 mm in, and not if it stays 1 mm clear" (
-  seed: u64,
-) {
+fn expect_skim_as_modeled(seed: u64) {
   var rng = random.new(seed)
   for mission in missions.all {
     (position, outward) = any_touch(edit rng, mission)
@@ -189,7 +199,13 @@ test "a craft that skims anything touches it if it goes 1 mm in, and not if it s
   }
 }
 
-test "a craft on any course and at any speed ends at the first thing that it touches" (seed: u64) {
+test "a craft that skims anything touches it if it goes 1 mm in, and not if it stays 1 mm clear" (
+  seed: u64,
+) {
+  expect_skim_as_modeled(seed)
+}
+
+fn expect_any_course_as_modeled(seed: u64) {
   var rng = random.new(seed)
   for mission in missions.all {
     (position, _) = any_touch(edit rng, mission)
@@ -197,6 +213,15 @@ test "a craft on any course and at any speed ends at the first thing that it tou
     velocity = vec2(course.cos(), course.sin()) * between(edit rng, 0.0, top_speed)
     expect_as_modeled(mission, Motion { position, velocity }, between(edit rng, 0.0, 2.0))
   }
+}
+
+test "a craft on any course and at any speed ends at the first thing that it touches" (seed: u64) {
+  expect_any_course_as_modeled(seed)
+}
+
+test "a graze may end a flight, though a deeper touch would follow" {
+  expect_any_course_as_modeled(each(4090955912662977326, 476255130889))
+  expect_skim_as_modeled(815974)
 }
 
 test "touching the port and something else at once is a collision, and else the first decides" {
