@@ -1,24 +1,17 @@
 # Notes
 
 ## Open questions
-- Backing away at under 0.1 cm/s rounds up to zero (rule 8), which looked within the limits (rule 1),
-  yet a touch while backing away is a bounce. To keep all three, it now reads "-0.0" with a ✗, and
-  bounces. It used to dock. Should so slight a retreat dock after all?
-- Should contact be judged at the instant of touch? It's judged at the end of that second, which bends
-  rules 1 and 5. In mission 1, → 18 times and at 3:07 ← 10 and ↓ 38 times first touches the port 1.32 m
-  off its axis, past the limit of 1.20, but has slid to 1.10 by the end of the second, and docks. A fast
-  craft's rim can also clip a corner unharmed, by about 2 cm in mission 1. Judging at the instant would
-  close both, and change the readings at contact, and so the verdict, of flights near a limit.
-- Should sideways speed and spin have limits? SPEC.md names none, so a craft can dock while sliding at
-  43 cm/s (mission 1: → 8 and ↓ 4 times, and at 6:29 ← 5 and ↑ 40) or spinning at 12 °/s (→ 9, ↓ 4, a 61).
+None.
 
 ## Rules that must always hold
-1. I dock only if my position, angle and closing speed are all within the limits on the screen. If
-   they are when I touch the port, I do dock.
-2. If I leave the thrusters alone, I fly exactly the dotted forecast, and end as it says.
+1. I dock exactly when my offset, angle and closing speed are within the limits shown at the instant
+   that I first touch the port, and I've touched nothing else.
+2. If I leave the thrusters alone, I fly exactly the dotted forecast, and end as it says, with the
+   readings that it showed.
 3. Every pulse costs exactly one unit of fuel. Nothing else costs any, and an empty tank fires nothing.
 4. Higher craft fall behind and lower ones pull ahead, as they do in a real orbit.
-5. I can't fly through a solar panel, a visitor or the station.
+5. I can't fly through a solar panel, a visitor or the station, nor cut a corner of one by 1 mm or
+   more.
 6. Every mission can be won with the fuel that it gives me.
 7. However a mission ends, I see my approach, the fuel that I spent and my speed at any contact.
 8. A closing speed reads as its true value rounded up to the tenth, and no higher. One that's exactly
@@ -27,22 +20,26 @@
 
 ## Other rules
 - The flight is in the plane of a 92-minute orbit. The craft collides as a disc of radius 2 m.
-- Contact is looked for once a second, so a fast craft's rim can clip a corner in between, unharmed.
+- The thing touched first decides the ending. If the port and something else are touched at the same
+  instant, it's a collision. Instants are a trillionth of a second apart.
+- The readings at contact are those of that instant, and the plot, the speed chart and the top speed
+  end there. Times are shown in whole seconds, and the second of the touch counts whole.
 - The arrows push along the screen, whichever way the craft points.
 - Touching the port outside the limits ends the mission.
 - Position is the offset of the craft's center from the port's axis. Readings are rounded up to the
   last digit shown, and one that equals its limit is within it.
 - An excess too small to tell from the arithmetic's own error isn't rounded up. That's 2e-13 cm/s of
   speed and 1e-12 m of offset for each second flown, counting ten more for the pulses.
-- Touching the port while backing away is a bounce, however slow the retreat is, and the closing speed
-  then has a minus sign, even at "-0.0". The same allowance for error applies, so a craft at rest isn't
-  backing away. Sideways speed and spin have no limits of their own.
+- A craft that's backing away at the instant that it touches the port bounces, however slow the retreat
+  is, and the closing speed then has a minus sign, even at "-0.0". The same allowance for error applies,
+  so a craft at rest isn't backing away. Sideways speed and spin have no limits of their own.
 - "Speed at contact" is the craft's whole speed, so it can be above the closing speed. It's rounded up
   to the tenth at every kind of contact, as is the top speed in the speed chart's title. The "Moving"
   lines are rounded to the nearest tenth.
 - The top speed and the chart cover the start and the end of every second flown, and the craft as it's
   left. A speed that's only tried in a pause, and taken back, doesn't count.
-- Touching any other port is a collision. A craft more than 1,000 m from the station is lost.
+- Touching any other port is a collision. A craft is lost if it ends a second more than 1,000 m from
+  the station.
 - An empty tank doesn't end a mission, since the craft may still coast in.
 - The forecast looks one orbit ahead.
 - A flight starts paused. The clock runs at no more than 50 times real time within 30 m of the

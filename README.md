@@ -20,21 +20,30 @@ It needs a terminal of at least 76 by 22, with a font that has Braille character
 
 For a first docking, press Enter, → nine times, ↓ four times, and Space.
 
+A flight ends at the first instant at which the craft touches anything, and is judged as it is then.
+A graze that's less than 1 mm deep may count as a touch or as a miss, and the forecast always agrees
+with the flight on which. A craft that stays 1 mm clear or more always flies on.
+
 ## What's proved
 The proofs are about the game's state, and stop short of the keys and the screen. They cover the
 calls that return, so they don't rule out a panic.
 - A craft docks exactly when it's touching its port and nothing else, its offset, angle and closing
   speed are all within the mission's limits, and it isn't backing away. Any other touch of just the
   port is a bounce, and a touch of anything else is a collision that names a thing touched. A craft
-  that touches nothing flies on, unless it's over 1,000 m away. All of that is judged at the end of
-  each second, and not at the instant of touch.
-- The offset and the closing speed read as the flight's own numbers rounded up, and no higher, after
-  a tiny allowance for the error of floats. NOTES.md gives its size. In a flight of up to 100 days,
-  that never lets a craft dock that's 0.1 mm past the limit on its offset, 0.001 mm/s too fast, or
-  backing away at 0.001 mm/s. Nor can one dock at any angle past its limit.
+  that touches nothing flies on, unless it's over 1,000 m away. All of that is judged where each
+  step stops.
+- A step either flies a whole second and ends clear of everything, or stops at an instant at which the
+  craft is touching something and wasn't a trillionth of a second before. That it passes no earlier
+  touch within that second is only tested.
+- The offset, the angle and the closing speed read as the flight's own numbers rounded up, and no
+  higher. The offset and the speed have a tiny allowance for the error of floats, whose size is in
+  NOTES.md. In a flight of up to 100 days, that never lets a craft dock that's 0.1 mm past the limit
+  on its offset, 0.001 mm/s too fast, or backing away at 0.001 mm/s. Nor can one dock at any angle past
+  its limit.
 - The speed at contact never reads lower than the closing speed, at up to 1 km/s.
 - A flight that's left alone is where its forecast says at every second of the next orbit, and ends as
-  it says. That holds at every clock speed, and through any pauses and changes of speed.
+  it says, with the same readings. That holds at every clock speed, and through any pauses and changes
+  of speed.
 - Until the mission is over, each tick flies for as long as its speed says, and not at all in a
   pause. The speed is the chosen one, held to 50 or 10 for a tick that starts near the port.
   Slowing down always gives the next speed below the one in force, until that's real time.
@@ -48,7 +57,9 @@ calls that return, so they don't rule out a panic.
 ## What's only tested
 - The geometry under those rules: what counts as touching, which is compared with an exact model,
   where each port is and how far away, and that a craft can dock at every corner of its limits.
-- That no craft is fast enough to pass through something between two seconds.
+- That the touch found is the first, so that no craft passes through something or cuts a corner by
+  1 mm, and that the craft's place, speed and angle are those of that instant. Flights into and past
+  sides and corners, at up to 10 m/s, are compared with a slow model. No craft can reach 4 m/s.
 - The size and direction of a pulse, and that any other or longer motion is that of a real orbit. It's
   compared with a separate model of Newton's gravity.
 - That the allowance covers that error, so that an exact speed or offset reads as itself, and a craft
@@ -66,6 +77,6 @@ Indexes, overflow and a few conditions on values, such as that a mission's craft
 checked as the game runs, wherever the compiler hasn't shown them to be safe.
 
 ## The code
-In src/, `orbit`, `station`, `docking`, `missions`, `flight` and `forecast` have the rules, and `pace`
-and `app` the rest of the state. `view` chooses among the three screens, which are `menu`, `cockpit`
-and `debrief`. The other modules draw for them.
+In src/, `orbit`, `station`, `docking`, `missions`, `contact`, `flight` and `forecast` have the rules,
+and `pace` and `app` the rest of the state. `view` chooses among the three screens, which are `menu`,
+`cockpit` and `debrief`. The other modules draw for them.
