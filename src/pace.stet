@@ -72,6 +72,7 @@ pub fn Pace.advance(edit self, edit flight: Flight) {
   @owed += tick * @speed(flight)
   spec due = @owed
   while @owed >= 1s {
+    // The steps so far are one coast, and each has paid off one second of what was due.
     invariant flight.has_coasted_from(old flight)
     invariant if flight.ending is none { (flight.seconds - old flight.seconds) * 1s + @owed == due }
 
