@@ -19,7 +19,7 @@ fn tenths_after(screen: Str, label: Str) -> Int {
 type Inward = Int where 500 <= it <= 8000
 type Sideways = Int where -250 <= it <= 250
 
-test "at any contact, the speeds on the screen agree" (inward: Inward, sideways: Sideways) {
+fn expect_speeds_agree(inward: Inward, sideways: Sideways) {
   // The craft starts just short of the port, or of the hull beside it.
   mission = missions.all[each(0..missions.all.size)]
   (outward, across) = (mission.berth.outward, mission.berth.outward.perpendicular())
@@ -41,7 +41,16 @@ test "at any contact, the speeds on the screen agree" (inward: Inward, sideways:
     expect at_contact >= tenths_after(screen, "Closing cm/s")
   }
 
-  expect F64(at_contact) == (flight.craft.velocity.length() * 1000.0).ceil()
+  allowance = 2e-12 * F64(flight.seconds + 10)  // NOTES.md gives it.
+  expect F64(at_contact) == (flight.craft.velocity.length() * 1000.0 - allowance).ceil()
+}
+
+test "at any contact, the speeds on the screen agree" (inward: Inward, sideways: Sideways) {
+  expect_speeds_agree(inward, sideways)
+}
+
+test "a speed that gains less than the allowance before it touches isn't rounded up" {
+  expect_speeds_agree(2700, 0)
 }
 
 type Taps = Int where 0 <= it <= 15
