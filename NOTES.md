@@ -6,9 +6,10 @@ None.
 ## Rules that must always hold
 1. I dock exactly when my offset, angle and closing speed are within the limits shown at the instant
    that I first touch the port, and I've touched nothing else.
-2. If I leave the thrusters alone, I fly exactly the dotted forecast, and end as it says, with the
-   readings that it showed.
-3. Every pulse costs exactly one unit of fuel. Nothing else costs any, and an empty tank fires nothing.
+2. If I leave the thrusters and the plan alone, I fly exactly the dotted forecast, and end as it says,
+   with the readings that it showed.
+3. Every pulse that fires costs exactly one unit of fuel. Nothing else costs any, so planning is free,
+   and an empty tank fires nothing.
 4. Higher craft fall behind and lower ones pull ahead, as they do in a real orbit.
 5. I can't fly through a solar panel, a visitor or the station, nor cut a corner of one by 1 mm or
    more.
@@ -17,6 +18,8 @@ None.
 8. A closing speed reads as its true value rounded up to the tenth, and no higher. One that's exactly
    a whole number of tenths reads as that number, in whatever order my pulses came.
 9. The speed at contact never reads lower than the closing speed beside it.
+10. A plan flies exactly as the same pulses would if I tapped them by hand at those seconds, at every
+    clock speed.
 
 ## Other rules
 - The flight is in the plane of a 92-minute orbit. The craft collides as a disc of radius 2 m.
@@ -41,7 +44,21 @@ None.
 - Touching any other port is a collision. A craft is lost if it ends a second more than 1,000 m from
   the station.
 - An empty tank doesn't end a mission, since the craft may still coast in.
-- The forecast looks one orbit ahead.
+- The forecast looks one orbit past the latest of the present, the last burn and the open planner's
+  cursor. Its times count from now, and its nearest pass is the nearest in all that time.
+- A burn fires as the clock leaves its second: ← or →, then ↑ or ↓, then a or d. That's after any taps
+  by hand in that second. It's then out of the plan, even if the tank ran dry. A burn at or after the
+  second at which the flight ends never fires.
+- A pulse can be planned only while fewer are planned than there's fuel left. Burns that the flight
+  won't reach count too. The reason for a refusal shows until the next key that plans or moves the
+  cursor. Taps by hand can leave the plan short of fuel, and a warning shows for as long as it is.
+- The cursor ranges from the present second to three hours later, and a move past either end stops
+  there. A slide may jump over a burn. It does nothing, and the cursor stays, if there's no burn at the
+  cursor, or it would land on another or outside that range.
+- In the planner, the map follows the craft at the cursor, or at its end if the flight is over by then.
+  The planner's keys take the briefing's place.
+- The map marks each burn that the flight will reach. A mark that the craft or the forecast's ✓ or ✗
+  would hide is drawn just above it.
 - A flight starts paused. The clock runs at no more than 50 times real time within 30 m of the
   port, and 10 times within 5 m. The distance is looked at twenty times in a real second.
 - The - key chooses the next speed below the one that's shown, even if the port is holding that down.
