@@ -30,7 +30,7 @@ pub fn Attempt.puff(self) -> Thruster? {
 }
 
 pub fn Attempt.tick(edit self) {
-  claim @flight.has_coasted_from(old @flight)
+  claim @flight.has_flown_from(old @flight)
   claim @pace.has_kept_time(old @pace, old @flight, @flight)
 
   if @puff_left > 0s { @puff_left -= pace.tick }
@@ -58,13 +58,13 @@ pub fn clock_follows_forecast(start: Attempt, paces: [Pace]) -> ProofOnly<Bool> 
   foreseen = Forecast.of(start.flight)
   var attempt = copy start
   for chosen in paces {
-    // All the ticks so far are one coast, and a forecast is that same coast.
-    invariant attempt.flight.has_coasted_from(start.flight)
+    // All the ticks so far are one stretch, and a forecast is that same stretch.
+    invariant attempt.flight.has_flown_from(start.flight)
 
     spec before = attempt.flight
     attempt.pace = chosen
     attempt.tick()
-    proof flight.coasts_join(start.flight, before, attempt.flight)
+    proof flight.stretches_join(start.flight, before, attempt.flight)
   }
 
   proof_only(foreseen.foresees(start.flight, attempt.flight))

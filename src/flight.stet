@@ -3,6 +3,7 @@ import ./contact
 import ./docking
 import ./missions { Ending, Mission }
 import ./orbit { Craft, Thruster, Vector }
+import ./plan { Burn, Plan }
 
 // The track gains a point each time that the craft has moved this far, in meters.
 const track_spacing = 0.2
@@ -21,6 +22,7 @@ pub type Flight {
   pub readonly track: List<Vector> = [],
   pub readonly speeds: List<Speed> = [],  // each change in the speed that it has flown at
   pub readonly ending: Ending? = none,
+  pub plan: Plan = Plan.new(),  // the burns that haven't fired yet
 }
   // Every unit that has left the tank is one pulse.
   claim @fuel + @pulses.size == @mission.fuel
@@ -34,13 +36,13 @@ pub type Flight {
 pub fn Flight.new(take mission: Mission) -> Flight {
   claim identical(result.mission, old mission) and identical(result.craft, (old mission).start)
   claim result.pulses.is_empty() and result.track.is_empty() and result.speeds.is_empty()
-  claim result.ending is none
+  claim result.ending is none and result.plan.burns.is_empty()
 
   Flight { craft: mission.start, fuel: mission.fuel, mission }
 }
 
 // Whether this is what a flight becomes when the player asks for one pulse. The pulse costs one
-// unit, pushes the craft and is recorded. It takes no time and ends nothing.
+// unit, pushes the craft and is recorded. It takes no time, ends nothing and leaves the plan alone.
 pub spec fn Flight.is_after_firing(self, before: Flight, thruster: Thruster) -> Bool {
   if before.fuel == 0 or before.ending is not none { return identical(self, before) }
   pulse = Pulse { thruster, second: before.seconds, position: before.craft.position }
@@ -52,6 +54,7 @@ pub spec fn Flight.is_after_firing(self, before: Flight, thruster: Thruster) -> 
     and identical(@mission, before.mission)
     and identical(@track, before.track)
     and identical(@speeds, before.speeds)
+    and identical(@plan, before.plan)
 }
 
 // Fires one pulse, unless the tank is empty or the mission is over.
@@ -64,18 +67,30 @@ pub fn Flight.fire(edit self, thruster: Thruster) {
   @craft = @craft.after_pulse(thruster)
 }
 
-// Flies on for one second or until a touch, unless the mission is over. Either counts as a second.
+// Leaves the present second, by firing its burn and then coasting, unless the mission is over.
 pub fn Flight.step(edit self) {
-  claim @fuel == old @fuel and identical(@pulses, old @pulses) and identical(@mission, old @mission)
-  claim if old @ending is none {
-    @seconds == old @seconds + 1
-      and identical(@craft, contact.after_second(@mission, old @craft))
-      and @ending == @mission.ending_at(@craft)
-  } else {
-    identical(self, old self)
-  }
+  claim @has_flown_from(old self)
+  claim if old @ending is none { @seconds == old @seconds + 1 } else { identical(self, old self) }
 
   if @ending is not none { return }
+  @fire_burn()
+  @coast_second()
+}
+
+// Fires the present second's burn, a pulse at a time as a player would, and takes it off the plan.
+fn Flight.fire_burn(edit self) {
+  burn = @plan.at(@seconds)
+  for earlier in 0..burn.pulses() { @fire(burn.thruster(earlier)) }
+  @plan.remove(@seconds)
+}
+
+// Flies on for one second or until a touch. Either counts as a second.
+fn Flight.coast_second(edit self) {
+  claim @fuel == old @fuel and identical(@pulses, old @pulses) and identical(@mission, old @mission)
+  claim @seconds == old @seconds + 1 and identical(@plan, old @plan)
+  claim identical(@craft, contact.after_second(@mission, old @craft))
+  claim @ending == @mission.ending_at(@craft)
+
   is_recorded = @track.last() is some(last) and (@craft.position - last).length() < track_spacing
   if not is_recorded { @track.push(@craft.position) }
 
@@ -91,9 +106,26 @@ fn note_change(edit speeds: List<Speed>, speed: Speed) {
   if speeds.last()?.mm != speed.mm { speeds.push(speed) }
 }
 
+// The fuel that's left if this flight is left alone for this many seconds, and lasts that long.
+pub spec fn Flight.fuel_after(self, seconds: Int) -> Int {
+  claim 0 <= result <= @fuel
+
+  if seconds <= 0 { return @fuel }
+  max(@fuel_after(seconds - 1) - @burn_after(seconds - 1).pulses(), 0)
+}
+
+pub spec fn Flight.burn_after(self, seconds: Int) -> Burn { @plan.at(@seconds + seconds) }
+
 // The craft as it is if this flight is left alone for this many seconds, and lasts that long.
 pub spec fn Flight.craft_after(self, seconds: Int) -> Craft {
-  contact.after_seconds(@mission, @craft, seconds)
+  if seconds <= 0 { return @craft }
+  contact.after_second(@mission, @with_burn_after(@craft_after(seconds - 1), seconds - 1))
+}
+
+// A craft with as much of the burn that's this many seconds away as there will be fuel for.
+pub spec fn Flight.with_burn_after(self, craft: Craft, seconds: Int) -> Craft {
+  burn = @burn_after(seconds)
+  burn.after_pulses(craft, min(burn.pulses(), @fuel_after(seconds)))
 }
 
 // The ending that this flight has if it's left alone for this many seconds, and lasts that long.
@@ -102,23 +134,29 @@ pub spec fn Flight.ending_after(self, seconds: Int) -> Ending? {
 }
 
 // Whether this is what an earlier flight becomes when it's left alone. It has taken one step for
-// each second on its clock, passed no ending on the way, and spent nothing.
-pub spec fn Flight.has_coasted_from(self, earlier: Flight) -> Bool {
+// each second on its clock, passed no ending on the way, and spent fuel only on the burns of the
+// seconds that it has left. Just those are out of the plan.
+pub spec fn Flight.has_flown_from(self, earlier: Flight) -> Bool {
   flown = @seconds - earlier.seconds
   flown >= 0
     and identical(@craft, earlier.craft_after(flown))
     and @ending == earlier.ending_after(flown)
-    and @fuel == earlier.fuel
-    and identical(@pulses, earlier.pulses)
+    and @fuel == earlier.fuel_after(flown)
+    and @pulses.size >= earlier.pulses.size
+    and every index in 0..earlier.pulses.size { identical(@pulses[index], earlier.pulses[index]) }
     and identical(@mission, earlier.mission)
     and every second in 0..flown { earlier.ending_after(second) is none }
+    and every second: Int {
+      has_fired = earlier.seconds <= second < @seconds
+      @plan.at(second) == if has_fired { Burn {} } else { earlier.plan.at(second) }
+    }
 }
 
-// Two coasts in a row are one longer coast, so it doesn't matter how the ticks divide it up.
-pub proof fn coasts_join(first: Flight, second: Flight, third: Flight) {
-  require second.has_coasted_from(first), third.has_coasted_from(second)
+// Two stretches in a row are one longer one, so it doesn't matter how the ticks divide it up.
+pub proof fn stretches_join(first: Flight, second: Flight, third: Flight) {
+  require second.has_flown_from(first), third.has_flown_from(second)
 
-  claim third.has_coasted_from(first)
+  claim third.has_flown_from(first)
 
   spec earlier = second.seconds - first.seconds
   prove every later in 0..=third.seconds - second.seconds {
@@ -126,9 +164,10 @@ pub proof fn coasts_join(first: Flight, second: Flight, third: Flight) {
   }
 }
 
-// Two coasts from one start are in the same place at the same second, and end at the same second.
-pub proof fn coasts_agree(start: Flight, one: Flight, other: Flight) {
-  require one.has_coasted_from(start), other.has_coasted_from(start)
+// Two stretches from one start are in the same place at the same second, and end at the same
+// second.
+pub proof fn stretches_agree(start: Flight, one: Flight, other: Flight) {
+  require one.has_flown_from(start), other.has_flown_from(start)
 
   claim if one.seconds == other.seconds {
     identical(one.craft, other.craft) and one.ending == other.ending

@@ -73,3 +73,59 @@ test "the track and the speeds follow the craft, and don't grow while it's still
   expect moving.track[0] == gentle.position and moving.speeds[0] == Speed { second: 0, mm: 50 }
   expect (moving.track[moving.track.size - 1] - moving.craft.position).length() < 0.3
 }
+
+test "a burn fires as the clock leaves its second, in the order of the keys, and only once" {
+  var flight = Flight.new(missions.all[0])
+  flight.plan.put(10, Burn { ahead: -2, up: 1, turn_left: -1 })
+  flight.coast(10)
+  expect flight.fuel == 80 and flight.plan.burns.size == 1
+  flight.step()
+  expect flight.fuel == 76 and flight.plan.burns.is_empty()
+  flight.coast(10)
+  expect flight.pulses.map(pulse => (pulse.second, pulse.thruster))
+    == [(10, :back), (10, :back), (10, :up), (10, :turn_right)]
+}
+
+test "a tap leaves the plan alone, and the plan's last pulses then fire nothing" {
+  var flight = Flight.new(Mission { ..missions.all[0], fuel: 4 })
+  flight.plan.put(0, Burn { ahead: 1, up: -1, turn_left: 1 })
+  flight.plan.put(5, Burn { up: 1 })
+  for _ in 0..2 { flight.fire(:back) }
+  expect flight.plan.burns.size == 2
+  flight.coast(6)
+  expect flight.pulses.map(pulse => pulse.thruster) == [:back, :back, :ahead, :down]
+  expect flight.fuel == 0 and flight.plan.burns.is_empty()
+}
+
+test "a burn that the flight doesn't reach never fires" {
+  var flight = flight_from(gentle)
+  flight.plan.put(each(21, 22), Burn { up: 1 })
+  flight.coast(100)
+  expect flight.ending is some(:docked(_)) and flight.seconds == 21 and flight.fuel == 80
+}
+
+type Taps = Int where -15 <= it <= 15
+
+fn Flight.tap(edit self, taps: Int, positive: Thruster, negative: Thruster) {
+  for _ in 0..taps.abs() {
+    @fire(if taps > 0 { positive } else { negative })
+  }
+}
+
+test "a plan flies as the same pulses do by hand" (burns: [(u8, Taps, Taps, Taps)]) {
+  var planned = Flight.new(missions.all[each(0..missions.all.size)])
+  var by_hand = copy planned, second = 0
+  for (wait, ahead, up, turn_left) in burns {
+    planned.plan.put(second, Burn { ahead, up, turn_left })
+    by_hand.tap(ahead, :ahead, :back)
+    by_hand.tap(up, :up, :down)
+    by_hand.tap(turn_left, :turn_left, :turn_right)
+    by_hand.coast(Int(wait) + 1)
+    second += Int(wait) + 1
+  }
+
+  planned.coast(second)
+  expect planned.ending is not none or planned.plan.burns.is_empty()
+  planned.plan = Plan.new()
+  expect planned == by_hand
+}

@@ -63,7 +63,7 @@ pub fn forecast_comes_true(start: Flight) -> ProofOnly<Bool> {
   var flown = copy start
   spec var has_agreed = identical(flown.craft, forecast.path[0])
   for second in 1..forecast.path.size {
-    invariant flown.has_coasted_from(start) and flown.seconds == start.seconds + second - 1
+    invariant flown.has_flown_from(start) and flown.seconds == start.seconds + second - 1
 
     flown.step()
     spec has_agreed = has_agreed and identical(flown.craft, forecast.path[second])

@@ -65,15 +65,15 @@ pub spec fn Pace.has_kept_time(self, before: Pace, earlier: Flight, later: Fligh
 
 // Flies for as long as one tick stands for.
 pub fn Pace.advance(edit self, edit flight: Flight) {
-  claim flight.has_coasted_from(old flight)
+  claim flight.has_flown_from(old flight)
   claim @has_kept_time(old self, old flight, flight)
 
   if @is_paused { return }
   @owed += tick * @speed(flight)
   spec due = @owed
   while @owed >= 1s {
-    // The steps so far are one coast, and each has paid off one second of what was due.
-    invariant flight.has_coasted_from(old flight)
+    // The steps so far are one stretch, and each has paid off one second of what was due.
+    invariant flight.has_flown_from(old flight)
     invariant if flight.ending is none { (flight.seconds - old flight.seconds) * 1s + @owed == due }
 
     flight.step()

@@ -1,0 +1,46 @@
+// The burns that the player has planned, each for one second of the mission's clock.
+import ./orbit { Craft, Thruster }
+
+// Each field counts pulses, and is negative for the opposite thruster, so a burn never has both.
+pub data Burn { ahead: Int = 0, up: Int = 0, turn_left: Int = 0 }
+
+pub fn Burn.pulses(self) -> Size { @ahead.abs() + @up.abs() + @turn_left.abs() }
+
+// The thruster that fires after this many of the burn's pulses.
+pub fn Burn.thruster(self, earlier: Int) -> Thruster {
+  if earlier < @ahead.abs() {
+    if @ahead > 0 { :ahead } else { :back }
+  } else if earlier < @ahead.abs() + @up.abs() {
+    if @up > 0 { :up } else { :down }
+  } else {
+    if @turn_left > 0 { :turn_left } else { :turn_right }
+  }
+}
+
+// A craft once this many of the burn's pulses have fired.
+pub spec fn Burn.after_pulses(self, craft: Craft, fired: Int) -> Craft {
+  if fired <= 0 {
+    craft
+  } else {
+    @after_pulses(craft, fired - 1).after_pulse(@thruster(fired - 1))
+  }
+}
+
+pub type Plan { pub readonly burns: Map<Int, Burn> = Map() }
+  // A burn with no pulses is gone.
+  claim every _, burn in @burns { burn != Burn {} }
+
+pub fn Plan.new() -> Plan { Plan {} }
+
+// The burn has no pulses if nothing is planned for that second.
+pub fn Plan.at(self, second: Int) -> Burn { @burns.get(second) else Burn {} }
+
+pub fn Plan.put(edit self, second: Int, burn: Burn) {
+  claim every other: Int {
+    @at(other) == if other == second { burn } else { (old self).at(other) }
+  }
+
+  if burn == Burn {} { _ = @burns.swap_remove(second) } else { @burns[second] = burn }
+}
+
+pub fn Plan.remove(edit self, second: Int) { @put(second, Burn {}) }
