@@ -1,45 +1,79 @@
-// Where a flight will go if no thruster is fired.
+// Where a flight will go if it's left alone, to fly its plan or else to coast.
 import ./contact
 import ./flight { Flight }
 import ./missions { Ending }
 import ./orbit { Craft, Vector, lap_seconds }
 
-// `path` has the craft now and after each second, for a lap or until the instant of `ending`.
-pub data Forecast { path: List<Craft>, ending: Ending? }
+pub data Forecast {
+  // The craft now and after each second, before that second's burn. It stops at the instant of
+  // `ending`, if there is one.
+  path: List<Craft>,
+  ending: Ending?,
+  // The craft at the cursor, with that second's burn counted, unless the flight has ended by then.
+  at_cursor: Craft? = none,
+}
 
 // Whether the path is the flight's own when it's left alone, and passes no ending before its last.
-spec fn is_coasting(flight: Flight, path: [Craft]) -> Bool {
+spec fn is_path_of(flight: Flight, path: [Craft]) -> Bool {
   path.size >= 1
     and every second in 0..path.size { identical(path[second], flight.craft_after(second)) }
     and every second in 0..path.size - 1 { flight.ending_after(second) is none }
 }
 
-pub spec fn Forecast.is_of(self, flight: Flight) -> Bool {
-  is_coasting(flight, @path)
-    and @ending == flight.ending_after(@path.size - 1)
-    and (@ending is not none or @path.size == lap_seconds + 1)
+// How many seconds a forecast looks ahead: a lap past the last burn, or past the cursor if that's
+// later. The cursor is `lead` seconds from now.
+fn horizon(flight: Flight, lead: Size) -> Int {
+  spec latest = flight.seconds + result - lap_seconds
+
+  claim latest >= flight.seconds + lead
+    and every second, _ in flight.plan.burns { second <= latest }
+  claim latest == flight.seconds + lead or flight.plan.burns.has(latest)
+
+  last_burn = flight.plan.burns.keys().max() else return lead + lap_seconds
+  max(last_burn - flight.seconds, lead) + lap_seconds
 }
 
-pub fn Forecast.of(flight: Flight) -> Forecast {
-  claim result.is_of(flight)
+pub spec fn Forecast.is_of(self, flight: Flight, lead: Size) -> Bool {
+  is_path_of(flight, @path)
+    and @ending == flight.ending_after(@path.size - 1)
+    and (@ending is not none or @path.size == horizon(flight, lead) + 1)
+}
 
+// The planner's cursor is `lead` seconds from now.
+pub fn Forecast.of(flight: Flight, lead: Size = 0) -> Forecast {
+  claim result.is_of(flight, lead)
+  claim (result.at_cursor is none) == (result.path.size - 1 <= lead)
+  claim if result.at_cursor is some(craft) {
+    identical(craft, flight.with_burn_after(flight.craft_after(lead), lead))
+  }
+
+  seconds = horizon(flight, lead)
   var path: List<Craft> = [flight.craft], ending = flight.ending
-  while ending is none and path.size <= lap_seconds {
-    invariant is_coasting(flight, path) and ending == flight.ending_after(path.size - 1)
+  var fuel = flight.fuel, at_cursor: Craft? = none
+  while ending is none and path.size <= seconds {
+    invariant is_path_of(flight, path) and ending == flight.ending_after(path.size - 1)
+    invariant fuel == flight.fuel_after(path.size - 1)
 
-    next = contact.after_second(flight.mission, path[path.size - 1])
+    second = path.size - 1
+    burn = flight.plan.at(flight.seconds + second)
+    fired = min(burn.pulses(), fuel)
+    leaving = burn.push(path[second], fired)
+    fuel -= fired
+    if second == lead { at_cursor = leaving }
+
+    next = contact.after_second(flight.mission, leaving)
     path.push(next)
     ending = flight.mission.ending_at(next)
   }
 
-  Forecast { path, ending }
+  Forecast { path, ending, at_cursor }
 }
 
 // Whether a flight is at its second on the forecast of `start`, with the ending that's foreseen
-// there. It can only be past the end of a forecast that stops for no reason but a full lap.
+// there. It can only be past the end of a forecast that stops for no reason but its horizon.
 pub spec fn Forecast.foresees(self, start: Flight, later: Flight) -> Bool {
   flown = later.seconds - start.seconds
-  if flown >= @path.size { return @ending is none and flown > lap_seconds }
+  if flown >= @path.size { return @ending is none and flown > horizon(start, 0) }
   flown >= 0
     and identical(later.craft, @path[flown])
     and later.ending == if flown == @path.size - 1 { @ending } else { none }

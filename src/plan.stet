@@ -26,6 +26,14 @@ pub spec fn Burn.after_pulses(self, craft: Craft, fired: Int) -> Craft {
   }
 }
 
+pub fn Burn.push(self, craft: Craft, fired: Size) -> Craft {
+  claim identical(result, @after_pulses(craft, fired))
+
+  var pushed = craft
+  for earlier in 0..fired { pushed = pushed.after_pulse(@thruster(earlier)) }
+  pushed
+}
+
 pub type Plan { pub readonly burns: Map<Int, Burn> = Map() }
   // A burn with no pulses is gone.
   claim every _, burn in @burns { burn != Burn {} }
