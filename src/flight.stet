@@ -57,6 +57,10 @@ pub spec fn Flight.is_after_firing(self, before: Flight, thruster: Thruster) -> 
     and identical(@plan, before.plan)
 }
 
+pub spec fn Flight.is_same_but_for_plan(self, other: Flight) -> Bool {
+  identical(self, Flight { ..other, plan: @plan })
+}
+
 // Fires one pulse, unless the tank is empty or the mission is over.
 pub fn Flight.fire(edit self, thruster: Thruster) {
   claim @is_after_firing(old self, thruster)

@@ -6,6 +6,18 @@ pub data Burn { ahead: Int = 0, up: Int = 0, turn_left: Int = 0 }
 
 pub fn Burn.pulses(self) -> Size { @ahead.abs() + @up.abs() + @turn_left.abs() }
 
+// A tap adds a pulse, or takes away an opposite one.
+pub fn Burn.after_tap(self, thruster: Thruster) -> Burn {
+  match thruster {
+    :ahead => Burn { ..self, ahead: @ahead + 1 }
+    :back => Burn { ..self, ahead: @ahead - 1 }
+    :up => Burn { ..self, up: @up + 1 }
+    :down => Burn { ..self, up: @up - 1 }
+    :turn_left => Burn { ..self, turn_left: @turn_left + 1 }
+    :turn_right => Burn { ..self, turn_left: @turn_left - 1 }
+  }
+}
+
 // The thruster that fires after this many of the burn's pulses.
 pub fn Burn.thruster(self, earlier: Int) -> Thruster {
   if earlier < @ahead.abs() {
@@ -42,6 +54,13 @@ pub fn Plan.new() -> Plan { Plan {} }
 
 // The burn has no pulses if nothing is planned for that second.
 pub fn Plan.at(self, second: Int) -> Burn { @burns.get(second) else Burn {} }
+
+pub fn Plan.pulses(self) -> Int { @burns.values().sum(burn => burn.pulses()) }
+
+// The second of the first burn at this one or later.
+pub fn Plan.first_from(self, earliest: Int) -> Int? {
+  @burns.keys().filter(second => second >= earliest).min()
+}
 
 pub fn Plan.put(edit self, second: Int, burn: Burn) {
   claim every other: Int {

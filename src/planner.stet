@@ -1,0 +1,72 @@
+// Changes a flight's plan, at a cursor that's a second on the mission's clock.
+import ./flight { Flight }
+import ./orbit { Thruster }
+import ./plan { Plan }
+
+const max_lead = 3 * 3600
+
+// Seconds from now. The clock stands still for as long as the planner is open.
+type Lead = Int where 0 <= it <= max_lead
+
+pub type Command =
+  | move(Int)  // the cursor, by this many seconds
+  | next_burn
+  | tap(Thruster)
+  | delete
+  | slide(Int)  // the burn and the cursor, by this many seconds
+
+pub type Planner {
+  pub readonly lead: Lead = 0,
+  pub readonly has_refused: Bool = false,  // whether the last command was a tap with no fuel for it
+}
+
+pub fn Planner.new() -> Planner { Planner {} }
+
+pub fn Planner.cursor(self, flight: Flight) -> Int { flight.seconds + @lead }
+
+pub fn Planner.apply(edit self, command: Command, edit flight: Flight) {
+  // Planning is free, and never plans for a second that's past or out of the cursor's reach.
+  claim flight.is_same_but_for_plan(old flight)
+  claim every second: Int {
+    flight.seconds <= second <= flight.seconds + 10_800
+      or flight.plan.at(second) == (old flight).plan.at(second)
+  }
+
+  // It adds no pulse that there's no fuel for, and only a tap or a delete changes how many there
+  // are.
+  claim flight.plan.pulses() <= max((old flight).plan.pulses(), flight.fuel)
+  claim command is :tap(_) | :delete or flight.plan.pulses() == (old flight).plan.pulses()
+
+  cursor = @cursor(flight)
+  @has_refused = false
+  match command {
+    :move(seconds) => @lead = (@lead + seconds).clamp(0, max_lead)
+    :next_burn => {
+      next = flight.plan.first_from(cursor + 1) else flight.plan.first_from(flight.seconds)
+      if next is some(second) { @lead = second - flight.seconds }
+    }
+    :tap(thruster) => @has_refused = not tap(edit flight.plan, cursor, thruster, flight.fuel)
+    :delete => flight.plan.remove(cursor)
+    :slide(seconds) => {
+      lead = Lead.of(@lead + seconds) else return
+      if slide(edit flight.plan, cursor, cursor + seconds) { @lead = lead }
+    }
+  }
+}
+
+// Returns false if the tap would add a pulse that there's no fuel for.
+fn tap(edit plan: Plan, second: Int, thruster: Thruster, fuel: Size) -> Bool {
+  burn = plan.at(second)
+  tapped = burn.after_tap(thruster)
+  if tapped.pulses() > burn.pulses() and plan.pulses() >= fuel { return false }
+  plan.put(second, tapped)
+  true
+}
+
+// Returns false if there's no burn to slide, or it would land on another.
+fn slide(edit plan: Plan, from: Int, to: Int) -> Bool {
+  if not plan.burns.has(from) or plan.burns.has(to) { return false }
+  plan.put(to, plan.at(from))
+  plan.remove(from)
+  true
+}
