@@ -5,6 +5,7 @@ import ./forecast { Forecast }
 import ./missions
 import ./orbit { Thruster }
 import ./pace { Pace }
+import ./planner { Command, Planner }
 
 // How long a pulse's exhaust can be seen, in real time.
 const puff_time = 250ms
@@ -14,6 +15,7 @@ pub type Attempt {
   pub readonly flight: Flight,
   pub pace: Pace = Pace.new(),
   pub readonly zoom: Zoom = 0,
+  pub readonly planner: Planner? = none,  // none while it's closed
   puff_left: Duration = 0s,
   pub is_ending_known: Bool = false,  // whether the player gave up, or has had time to see the end
 }
@@ -34,7 +36,29 @@ pub fn Attempt.tick(edit self) {
   claim @pace.has_kept_time(old @pace, old @flight, @flight)
 
   if @puff_left > 0s { @puff_left -= pace.tick }
+  fuel = @flight.fuel
   @pace.advance(edit @flight)
+  if @flight.fuel < fuel { @puff_left = puff_time }
+}
+
+pub fn Attempt.open_planner(edit self) {
+  claim identical(@flight, old @flight) and @pace.is_paused
+
+  @pace.pause()
+  @planner = Planner.new()
+}
+
+pub fn Attempt.close_planner(edit self) {
+  claim identical(self, Attempt { ..old self, planner: none })
+
+  @planner = none
+}
+
+pub fn Attempt.plan(edit self, command: Command) {
+  claim @flight.is_same_but_for_plan(old @flight) and identical(@pace, old @pace)
+
+  edit planner = @planner else panic("only an open planner takes commands")
+  planner.apply(command, edit @flight)
 }
 
 pub fn Attempt.give_up(edit self) {
@@ -99,6 +123,7 @@ pub fn App.launch(edit self) {
     and attempt.flight.seconds == 0
     and attempt.flight.pulses.is_empty()
     and attempt.flight.ending is none
+    and attempt.flight.plan.burns.is_empty()
     and attempt.pace.is_paused
 
   _ = @record_win()

@@ -2,6 +2,7 @@
 import extra/term_ui as ui
 import extra/tui { Key }
 import ./app { Attempt }
+import ./flight { Flight }
 import ./forecast { Forecast }
 import ./instruments
 import ./map
@@ -23,15 +24,31 @@ table key_for(thruster: Thruster) -> Key {
 const keys = [
   ("←↑↓→", "thrust"),
   ("a d", "turn"),
+  ("p", "plan"),
   ("space", "pause"),
   ("- +", "clock"),
   ("z x", "zoom"),
   ("q", "give up"),
 ]
 
+const planner_keys = [
+  ("←↑↓→ a d", "pulse"),
+  ("p", "close"),
+  ("space", "fly"),
+  ("- +", "clock"),
+  ("z x", "zoom"),
+  ("q", "give up"),
+]
+
+const cursor_keys = [(", .", "second"), ("< >", "minute"), ("tab", "next burn")]
+const burn_keys = [("[ ] \{ }", "slide burn"), ("backspace", "delete")]
+
+// The key that moves the cursor by each number of seconds, and the key that slides a burn by it.
+const strides = [(-1, ',', '['), (1, '.', ']'), (-60, '<', '{'), (60, '>', '}')]
+
 pub fn show(edit attempt: Attempt) {
   handle_events(edit attempt)
-  forecast = Forecast.of(attempt.flight)
+  forecast = Forecast.of(attempt.flight, attempt.planner?.lead else 0)
   widgets.title_bar(attempt.flight.mission.title, clock_status(attempt))
   ui.row(gap: 1, () => {
     ui.column(width: :fill, () => {
@@ -44,7 +61,13 @@ pub fn show(edit attempt: Attempt) {
           attempt.puff(),
         )
       )
-      if attempt.flight.seconds == 0 { ui.text(attempt.flight.mission.briefing) }
+      ui.label(plan_status(attempt), style: palette.burn)
+      if attempt.planner is not none {
+        widgets.key_line(cursor_keys)
+        widgets.key_line(burn_keys)
+      } else if attempt.flight.seconds == 0 {
+        ui.text(attempt.flight.mission.briefing)
+      }
     })
 
     ui.separator()
@@ -52,21 +75,46 @@ pub fn show(edit attempt: Attempt) {
   })
 
   ui.label(advice(attempt), style: palette.notice)
-  widgets.key_line(keys)
+  if attempt.planner is none { widgets.key_line(keys) } else { widgets.key_line(planner_keys) }
 }
 
 fn handle_events(edit attempt: Attempt) {
   if ui.every("clock", pace.tick) { attempt.tick() }
-  for thruster in Thruster.all {
-    if ui.is_pressed(key_for(thruster)) { attempt.fire(thruster) }
+  if attempt.planner is none { handle_flying(edit attempt) } else { handle_planning(edit attempt) }
+  if ui.is_pressed(:char(' ')) {
+    attempt.close_planner()
+    attempt.pace.toggle_pause()
   }
 
-  if ui.is_pressed(:char(' ')) { attempt.pace.toggle_pause() }
   if ui.is_pressed(:char('+')) or ui.is_pressed(:char('=')) { attempt.pace.speed_up() }
   if ui.is_pressed(:char('-')) { attempt.pace.slow_down(attempt.flight) }
   if ui.is_pressed(:char('z')) { attempt.zoom_by(1) }
   if ui.is_pressed(:char('x')) { attempt.zoom_by(-1) }
-  if ui.is_pressed(:char('q')) or ui.is_pressed(:escape) { attempt.give_up() }
+  if ui.is_pressed(:char('q')) { attempt.give_up() }
+}
+
+fn handle_flying(edit attempt: Attempt) {
+  for thruster in Thruster.all {
+    if ui.is_pressed(key_for(thruster)) { attempt.fire(thruster) }
+  }
+
+  if ui.is_pressed(:char('p')) { attempt.open_planner() }
+  if ui.is_pressed(:escape) { attempt.give_up() }
+}
+
+fn handle_planning(edit attempt: Attempt) {
+  for thruster in Thruster.all {
+    if ui.is_pressed(key_for(thruster)) { attempt.plan(:tap(thruster)) }
+  }
+
+  for (seconds, move_key, slide_key) in strides {
+    if ui.is_pressed(:char(move_key)) { attempt.plan(:move(seconds)) }
+    if ui.is_pressed(:char(slide_key)) { attempt.plan(:slide(seconds)) }
+  }
+
+  if ui.is_pressed(:tab) { attempt.plan(:next_burn) }
+  if ui.is_pressed(:backspace) { attempt.plan(:delete) }
+  if ui.is_pressed(:char('p')) or ui.is_pressed(:escape) { attempt.close_planner() }
 }
 
 fn clock_status(attempt: Attempt) -> Text {
@@ -74,9 +122,45 @@ fn clock_status(attempt: Attempt) -> Text {
   "{paused}{units.clock(attempt.flight.seconds)}  ×{attempt.pace.speed(attempt.flight)}"
 }
 
-fn advice(attempt: Attempt) -> Str {
-  if attempt.flight.fuel == 0 {
+fn plan_status(attempt: Attempt) -> Text {
+  flight = attempt.flight
+  planned = "{flight.plan.pulses()} planned"
+  if attempt.planner is some(planner) {
+    return "{planned}, cursor at {burn_text(flight, planner.cursor(flight))}"
+  }
+
+  next = flight.plan.first_from(flight.seconds) else return planned
+  "{planned}, next at {burn_text(flight, next)}"
+}
+
+// Such as "9:00 ←1 ↑2".
+fn burn_text(flight: Flight, second: Int) -> Text {
+  burn = flight.plan.at(second)
+  var text = units.clock(second)
+  if burn.pulses() == 0 { text.add(" (no burn)") }
+  for (pulses, positive, negative) in [
+    (burn.ahead, "→", "←"),
+    (burn.up, "↑", "↓"),
+    (burn.turn_left, "a", "d"),
+  ] {
+    if pulses != 0 {
+      text.add(" {if pulses > 0 { positive } else { negative }}{pulses.abs()}")
+    }
+  }
+
+  text
+}
+
+fn advice(attempt: Attempt) -> Text {
+  (fuel, planned) = (attempt.flight.fuel, attempt.flight.plan.pulses())
+  if attempt.planner is some(planner) and planner.has_refused {
+    "Refused: no fuel for another pulse, with {fuel} left and {planned} planned."
+  } else if planned > fuel {
+    "Too little fuel: {fuel} left for {planned} planned, so the last {planned - fuel} won't fire."
+  } else if fuel == 0 {
     "The tank is empty, so the forecast is where you're going."
+  } else if attempt.planner is not none {
+    "Planning is free. A burn fires as the clock leaves its second."
   } else if attempt.pace.is_paused {
     "Tap the thrusters to bend the dotted forecast. Space starts the clock."
   } else if attempt.pace.is_held_back(attempt.flight) {

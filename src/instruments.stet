@@ -16,7 +16,7 @@ pub fn show(flight: Flight, forecast: Forecast) {
     fuel_gauge(flight)
     motion(flight.mission, flight.craft)
     checklist("NOW", Reading.of(flight.craft, flight.mission.berth), flight.mission.limits)
-    outlook(flight.mission, forecast)
+    outlook(flight, forecast)
   })
 }
 
@@ -87,10 +87,11 @@ fn check(name: Str, amount: Str, limit: Int, places: Int, is_allowed: Bool) {
   ])
 }
 
-fn outlook(mission: Mission, forecast: Forecast) {
-  time = units.clock(forecast.seconds())
+fn outlook(flight: Flight, forecast: Forecast) {
+  (mission, time) = (flight.mission, units.clock(forecast.seconds()))
+  heading = if flight.plan.burns.is_empty() { "IF YOU COAST" } else { "WITH YOUR PLAN" }
   ui.column(() => {
-    ui.label("IF YOU COAST", style: palette.forecast)
+    ui.label(heading, style: palette.forecast)
     match forecast.ending {
       some(:docked(reading)) => {
         ui.label("You dock in {time}", style: palette.good)

@@ -22,6 +22,8 @@ pub type Pace {
 
 pub fn Pace.new() -> Pace { Pace {} }
 
+pub fn Pace.pause(edit self) { @is_paused = true }
+
 pub fn Pace.toggle_pause(edit self) { @is_paused = not @is_paused }
 
 pub fn Pace.speed_up(edit self) { @gear = min(@gear + 1, speeds.size - 1) }

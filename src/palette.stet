@@ -18,5 +18,6 @@ pub const forecast = Style { color: :cyan }
 pub const trail = Style { color: :numbered(241) }
 pub const approach = Style { color: :cyan }
 pub const pulse = Style { color: :numbered(208), bold: true }
+pub const burn = Style { color: :numbered(208) }
 pub const ocean = Style { color: :numbered(25) }
 pub const land = Style { color: :numbered(29) }

@@ -311,7 +311,7 @@ test "the map on the screen is that of the flight as it is, straight after a pul
   game.coast_to(3)
   game.press("x{right}{down}{down}")
 
-  var expected = Frame.new((80 - instruments.width - 3, 24 - 3))
+  var expected = Frame.new((80 - instruments.width - 3, 24 - 4))
   map.draw_flight(edit expected, game.flight(), Forecast.of(game.flight()), -1, :down)
   screen = game.frame().text()
   for row, line in expected.text().lines() {
@@ -658,4 +658,159 @@ test "no keys or sizes break the game" (mission: u8, plays: List<Play>) {
 
   game.session.resize((80, 24))
   expect game.shows("FUEL LEFT") or game.shows("Fuel spent") or game.shows("Choose a mission")
+}
+
+const backspace = "\x7f"
+
+// Moves the open planner's cursor to this second.
+fn Game.move_cursor_to(edit self, second: Int) {
+  planner = @app.attempt?.planner else panic("the planner isn't open")
+  apart = second - planner.cursor(@flight())
+  (by_minute, by_second) = if apart > 0 { (">", ".") } else { ("<", ",") }
+  @press(by_minute.repeat(apart.abs() / 60) + by_second.repeat(apart.abs() % 60))
+}
+
+// At the start of a mission, with these burns planned and the cursor on the last.
+fn Game.planning(mission: Int, burns: [(Int, Thruster, Int)]) -> Game {
+  var game = Game.flying(mission)
+  game.press("p")
+  for (second, thruster, pulses) in burns {
+    game.move_cursor_to(second)
+    game.press(key_of(thruster).repeat(pulses))
+  }
+
+  game
+}
+
+fn Game.expect_shown(edit self, texts: [Str]) {
+  screen = @frame().text().words().list().join(" ")
+  for text in texts { expect screen.contains(text) }
+}
+
+// The first mission's docking, from this second.
+fn first_docking(second: Int) -> List<(Int, Thruster, Int)> {
+  [(second, :ahead, 9), (second, :down, 4)]
+}
+
+test "p opens the planner and pauses, p or Esc closes it, and Space closes it and flies" {
+  var game = Game.flying()
+  game.expect_shown(["p plan", "0 planned"])
+  game.press(" ")
+  game.wait(1s)
+  game.press("p>{up}")
+  game.wait(1s)
+  game.expect_shown(["PAUSED 0:20", "1 planned, cursor at 1:20 ↑1", "p close", "tab next burn"])
+
+  key = each("p", "\x1b", " ")
+  game.press(key)
+  game.wait(1s)
+  game.expect_shown(["1 planned, next at 1:20 ↑1", "p plan", "WITH YOUR PLAN"])
+  expect game.shows(if key == " " { "stretch 0:40" } else { "PAUSED 0:20" })
+  game.press("p")
+  expect game.shows("cursor at {if key == " " { "0:40" } else { "0:20" }} (no burn)")
+}
+
+test "the zoom, the clock's speed and q work in the planner" {
+  var game = Game.planning(1, [(0, :up, 1)])
+  game.press("xxxx++-")
+  game.expect_shown(["┤ 50 m", "PAUSED 0:00 ×50", "cursor at 0:00 ↑1"])
+  game.press("q")
+  game.expect_shown(["CALLED OFF", "Fuel spent 0 of 80"])
+}
+
+test "the planner's own keys do nothing while it's closed" {
+  var game = Game.planning(1, [(0, :up, 1)])
+  game.press("p")
+  before = game.frame().text()
+  game.press(".>]}},<[\{\t{backspace}")
+  expect game.frame().text() == before
+}
+
+test "each thruster key plans its own pulse, and the opposite key takes it away" {
+  var game = Game.planning(1, [])
+  game.press("aaa{up}{up}{right}")
+  expect game.shows("6 planned, cursor at 0:00 →1 ↑2 a3")
+  game.press("ddd{down}{down}{left}")
+  game.expect_shown(["0 planned, cursor at 0:00 (no burn)", "IF YOU COAST"])
+  game.press("ddd{down}{down}{left}")
+  game.expect_shown(["6 planned, cursor at 0:00 ←1 ↓2 d3", "FUEL LEFT 80 of 80"])
+}
+
+test "a planned docking costs nothing until it's flown" {
+  var game = Game.planning(1, first_docking(0))
+  game.expect_shown(["FUEL LEFT 80 of 80", "13 planned", "WITH YOUR PLAN", "You dock in 5:54"])
+  game.press(left)
+  game.expect_shown(["12 planned", "You bounce off in 6:31", "✗ Offset m 1.46"])
+  game.press(right)
+  game.coast_to_end()
+  game.expect_shown(["DOCKED", "Flight time 5:54", "Fuel spent 13 of 80", "Par ★ 13"])
+  game.expect_shown(["Offset m 1.14", "Speed at contact 9.9 cm/s"])
+}
+
+test "a burn slides with the cursor, Tab goes round the burns, and Backspace deletes one" {
+  var game = Game.planning(2, solutions[1])
+  game.expect_shown(["You dock in 1:30:42", "Offset m 0.79", "Closing cm/s 1.2"])
+  game.press("]]")
+  game.expect_shown(["You bounce off in 1:30:39", "Offset m 1.22"])
+  game.press("[[[[[")
+  game.expect_shown(["cursor at 1:16:07 →3", "You dock in 1:30:49", "Offset m 0.07"])
+  for (key, burn) in [("\{", "1:15:07 →3"), ("}", "1:16:07 →3")] {
+    game.press(key)
+    expect game.shows("5 planned, cursor at {burn}")
+  }
+
+  for burn in ["9:00 ←1", "24:10 ←1", "1:16:07 →3"] {
+    game.press("\t")
+    expect game.shows("cursor at {burn}")
+  }
+
+  game.press(backspace)
+  game.expect_shown(["2 planned, cursor at 1:16:07 (no burn)", "FUEL LEFT 36 of 36"])
+}
+
+test "taps that leave the plan short of fuel bring a warning, and its last pulse fires nothing" {
+  var game = Game.planning(1, first_docking(60))
+  expect game.shows("You dock in 6:54")
+  game.press("p" + "ad".repeat(33) + "a")
+  expect game.shows("13 of 80") and not game.shows("Too little fuel")
+  game.press("d")
+  warning = "Too little fuel: 12 left for 13 planned, so the last 1 won't fire."
+  game.expect_shown([warning, "next at 1:00 →9 ↓4", "You hit a solar panel in", "8:27"])
+
+  game.press("p\t{right}")
+  game.expect_shown(["Refused: no fuel for another pulse", "13 planned, cursor at 1:00 →9 ↓4"])
+  game.press(".")
+  expect game.shows(warning)
+  game.coast_to_end()
+  game.expect_shown(["COLLISION", "Flight time 8:27", "Fuel spent 80 of 80"])
+  expect game.flight().pulses[68..].map(pulse => pulse.thruster)
+    == List.filled(9, Thruster.ahead) + List.filled(3, Thruster.down)
+}
+
+test "the cursor and the burns stay within three hours of now" {
+  var game = Game.planning(1, [])
+  game.press(",")
+  expect game.shows("cursor at 0:00")
+  game.press(">".repeat(181) + right.repeat(9) + down.repeat(4) + "]")
+  game.expect_shown(["cursor at 3:00:00 →9 ↓4", "You dock in 3:05:54"])
+  game.press("<a}")
+  expect game.shows("14 planned, cursor at 2:59:00 a1")
+}
+
+test "a burn can be changed until the clock leaves its second, and is then out of the plan" {
+  var game = Game.planning(1, first_docking(10))
+  game.press("p")
+  game.coast_to(10)
+  game.press("p")
+  game.expect_shown(["PAUSED 0:10", "FUEL LEFT 80 of 80", "13 planned, cursor at 0:10 →9 ↓4"])
+  if each(true, false) {
+    game.press("q")
+    game.expect_shown(["CALLED OFF", "Fuel spent 0 of 80"])
+    game.press("r")
+    game.expect_shown([" 0 planned", "IF YOU COAST", "p plan"])
+  } else {
+    game.press("p")
+    game.coast_to(11)
+    game.expect_shown(["FUEL LEFT 67 of 80", " 0 planned", "IF YOU COAST", "You dock in 5:53", "*"])
+  }
 }
