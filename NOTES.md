@@ -58,7 +58,7 @@ None.
 - In the planner, the map follows the craft at the cursor, or at its end if the flight is over by then.
   The planner's keys take the briefing's place.
 - The map marks each burn that the flight will reach. A mark that the craft or the forecast's ✓ or ✗
-  would hide is drawn just above it.
+  would hide is drawn just above it. Burns in one cell show as their number, or as + from ten on.
 - A flight starts paused. The clock runs at no more than 50 times real time within 30 m of the
   port, and 10 times within 5 m. The distance is looked at twenty times in a real second.
 - The - key chooses the next speed below the one that's shown, even if the port is holding that down.

@@ -27,8 +27,9 @@ pub fn Attempt.fire(edit self, thruster: Thruster) {
   @flight.fire(thruster)
 }
 
+// The planner shows none, since its craft isn't the one that fired.
 pub fn Attempt.puff(self) -> Thruster? {
-  if @puff_left > 0s { @flight.pulses.last()?.thruster } else { none }
+  if @puff_left > 0s and @planner is none { @flight.pulses.last()?.thruster } else { none }
 }
 
 pub fn Attempt.tick(edit self) {

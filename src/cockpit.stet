@@ -48,7 +48,8 @@ const strides = [(-1, ',', '['), (1, '.', ']'), (-60, '<', '{'), (60, '>', '}')]
 
 pub fn show(edit attempt: Attempt) {
   handle_events(edit attempt)
-  forecast = Forecast.of(attempt.flight, attempt.planner?.lead else 0)
+  lead = attempt.planner?.lead else 0
+  forecast = Forecast.of(attempt.flight, lead)
   widgets.title_bar(attempt.flight.mission.title, clock_status(attempt))
   ui.row(gap: 1, () => {
     ui.column(width: :fill, () => {
@@ -59,6 +60,7 @@ pub fn show(edit attempt: Attempt) {
           forecast,
           attempt.zoom,
           attempt.puff(),
+          lead,
         )
       )
       ui.label(plan_status(attempt), style: palette.burn)
@@ -71,7 +73,7 @@ pub fn show(edit attempt: Attempt) {
     })
 
     ui.separator()
-    instruments.show(attempt.flight, forecast)
+    instruments.show(attempt.flight, forecast, attempt.planner?.cursor(attempt.flight))
   })
 
   ui.label(advice(attempt), style: palette.notice)

@@ -11,12 +11,28 @@ import ./units
 
 pub const width = 28
 
-pub fn show(flight: Flight, forecast: Forecast) {
+// `cursor` is the second that the planner is at, if it's open.
+pub fn show(flight: Flight, forecast: Forecast, cursor: Int?) {
   ui.column(width: :fixed(width), gap: 1, () => {
     fuel_gauge(flight)
-    motion(flight.mission, flight.craft)
-    checklist("NOW", Reading.of(flight.craft, flight.mission.berth), flight.mission.limits)
+    if cursor is some(second) {
+      preview(flight.mission, forecast.at_cursor, second)
+    } else {
+      motion(flight.mission, flight.craft)
+      checklist("NOW", Reading.of(flight.craft, flight.mission.berth), flight.mission.limits)
+    }
+
     outlook(flight, forecast)
+  })
+}
+
+// The craft at a later second. It takes the same rows as the craft now, so nothing below it jumps.
+fn preview(mission: Mission, foreseen: Craft?, second: Int) {
+  ui.column(height: :fixed(9), () => {
+    ui.label("AT {units.clock(second)}", style: palette.heading)
+    craft = foreseen else return ui.text("The flight has ended by then.")
+    motion(mission, craft)
+    checklist("", Reading.of(craft, mission.berth), mission.limits)
   })
 }
 

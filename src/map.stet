@@ -24,16 +24,19 @@ const dot_spacing = 3.0
 
 const arrows = ["▶", "◥", "▲", "◤", "◀", "◣", "▼", "◢"]
 
-// `puff` is a thruster whose exhaust can still be seen.
+// `puff` is a thruster whose exhaust can still be seen. The craft is shown as it will be `lead`
+// seconds from now, or at its end if that's sooner.
 pub fn draw_flight(
   edit frame: Frame,
   flight: Flight,
   forecast: Forecast,
   zoom: Zoom = 0,
   puff: Thruster? = none,
+  lead: Size = 0,
 ) {
+  craft = forecast.path[min(lead, forecast.seconds())]
   port = flight.mission.berth.face
-  camera = Camera.following(flight.craft.position, port, (frame.columns, frame.rows), zoom)
+  camera = Camera.following(craft.position, port, (frame.columns, frame.rows), zoom)
   var dots = Dots.new(frame.columns, frame.rows)
   label_port(edit frame, camera, flight.mission)
   draw_guides(edit dots, camera, flight.mission)
@@ -42,10 +45,11 @@ pub fn draw_flight(
   draw_station(edit dots, camera, flight.mission)
   dots.paint(edit frame)
 
-  draw_edges(edit frame, flight.seconds)
+  draw_edges(edit frame, flight.seconds + lead)
   draw_forecast_end(edit frame, camera, forecast)
-  if puff is some(thruster) { draw_puff(edit frame, camera, flight.craft, thruster) }
-  draw_craft(edit frame, camera, flight.craft)
+  if puff is some(thruster) { draw_puff(edit frame, camera, craft, thruster) }
+  draw_craft(edit frame, camera, craft)
+  draw_burns(edit frame, camera, flight, forecast, craft)
   draw_scale(edit frame, camera, frame.rows - 2)
 }
 
@@ -180,6 +184,29 @@ fn draw_forecast_end(edit frame: Frame, camera: Camera, forecast: Forecast) {
     some(:docked(_)) => mark(edit frame, camera, end, "✓", palette.good)
     some(:bounced(_) | :hit(_)) => mark(edit frame, camera, end, "✗", palette.bad)
     some(:lost | :called_off) | none => {}
+  }
+}
+
+// Marks the burns that the flight will reach. There's often one just where the craft is, or where
+// the flight ends, so a mark that would be in the way of either goes above it.
+fn draw_burns(edit frame: Frame, camera: Camera, flight: Flight, forecast: Forecast, craft: Craft) {
+  reach = if is_distant(camera) { 0.0 } else { craft_radius + camera.meters_per_dot }
+  (left, top) = camera.cell_at(craft.position + vec2(-reach, reach))
+  (right, bottom) = camera.cell_at(craft.position + vec2(reach, -reach))
+  end = forecast.ending.map(_ => camera.cell_at(forecast.path[forecast.seconds()].position))
+  var burns_in = Map<(Int, Int), Int>()
+  for second, _ in flight.plan.burns {
+    lead = second - flight.seconds
+    if lead >= forecast.seconds() { continue }
+    (column, path_row) = camera.cell_at(forecast.path[lead].position)
+    var row = path_row
+    while (left <= column <= right and top <= row <= bottom) or end == (column, row) { row -= 1 }
+    burns_in.increment((column, row))
+  }
+
+  for (column, row), burns in burns_in {
+    symbol = if burns == 1 { "◆" } else if burns <= 9 { "{burns}" } else { "+" }
+    frame.put(column, row, symbol, palette.burn)
   }
 }
 

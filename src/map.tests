@@ -1,6 +1,7 @@
 import extra/tui
 import ./missions
 import ./orbit { Thruster, lap_seconds }
+import ./plan { Burn }
 
 // What's in the cell that shows this place.
 fn run_at(flight: Flight, place: Vector) -> tui.Run {
@@ -86,10 +87,11 @@ fn all_around(dot: Dot, reach: Int, passes: fn(Dot) -> Bool) -> Bool {
   true
 }
 
-// Each place that the craft is at as it coasts for a lap. It's flown, and not forecast.
+// Each place that the craft is at until a lap after its last burn. It's flown, and not forecast.
 fn places_ahead(start: Flight) -> List<Vector> {
   var flight = copy start, places: List<Vector> = [start.craft.position]
-  while flight.ending is none and places.size <= lap_seconds {
+  last_burn = start.plan.burns.keys().max() else start.seconds
+  while flight.ending is none and flight.seconds < last_burn + lap_seconds {
     flight.step()
     places.push(flight.craft.position)
   }
@@ -218,4 +220,85 @@ test "the plot of any approach has the whole path that was flown, and nothing el
     expect 0 <= dot.0 < cells.0 * 2 and 0 <= dot.1 < cells.1 * 4
     expect not all_around(dot, 1, near => picture.can_show(near) and not picture.dots.has(near))
   }
+}
+
+test "any plan is dotted all along the path that's flown, and nowhere else" (
+  burns: [(u8, Taps, Taps)],
+  zoom: Zoom,
+) {
+  var flight = Flight.new(missions.all[each(0..missions.all.size)])
+  for (second, ahead, up) in burns.first_items(3) {
+    flight.plan.put(8 * Int(second), Burn { ahead: ahead / 4, up: up / 4 })
+  }
+
+  _ = expect_true_forecast(flight, zoom)
+}
+
+// The column and row of each cell that shows this symbol.
+fn cells_with(symbol: Char, flight: Flight, lead: Size = 0) -> List<(Int, Int)> {
+  var frame = Frame.new(cells), found = List<(Int, Int)>()
+  draw_flight(edit frame, flight, Forecast.of(flight, lead), lead: lead)
+  for row, line in frame.text().lines() {
+    for column, char in line.char_list() {
+      if char == symbol { found.push((column, row)) }
+    }
+  }
+
+  found
+}
+
+test "each burn that will be reached is marked where it fires" {
+  var flight = flight_from(Craft { position: vec2(-200.0, 0.0), velocity: vec2(0.0, -0.05) })
+  for _ in 0..100 { flight.step() }
+  for second in [600, 1500, 2400] { flight.plan.put(second, Burn { up: 1 }) }
+  camera = Camera.following(flight.craft.position, flight.mission.berth.face, cells, 0)
+  marks = cells_with('◆', flight)
+
+  for _ in 0..3000 { flight.step() }
+  expect marks.size == 3
+  for pulse in flight.pulses { expect marks.has(camera.cell_at(pulse.position)) }
+}
+
+test "a burn's mark hides neither the craft nor the ending, and one that's too late has none" {
+  var flight = Flight.new(missions.all[1])
+  flight.plan.put(540, Burn { ahead: -1 })
+  flight.plan.put(1450, Burn { ahead: -1 })
+  flight.plan.put(4570, Burn { ahead: 3 })
+  flight.plan.put(5442, Burn { turn_left: 1 })  // It docks at this second.
+  expect cells_with('◆', flight).size == 1
+
+  flight.plan.put(5441, Burn { turn_left: 1 })
+  ([craft], [end]) = (cells_with('▶', flight), cells_with('✓', flight)) else panic("one is hidden")
+  expect cells_with('◆', flight).has((end.0, end.1 - 1))
+  expect cells_with('2', flight).has((craft.0, craft.1 - 1))  // The first two are that close.
+}
+
+test "burns in one cell are marked by how many they are" {
+  (burns, symbol) = each((1, "◆"), (2, "2"), (9, "9"), (10, "+"))
+  var flight = Flight.new(missions.all[1]), frame = Frame.new(cells)
+  for second in 0..burns { flight.plan.put(second, Burn { turn_left: 1 }) }
+  draw_flight(edit frame, flight, Forecast.of(flight))
+  marks = frame.runs().flat_map(row => row.filter(run => run.style == palette.burn))
+  expect marks.map(run => run.text) == [symbol]
+}
+
+test "a burn's mark leaves all of a craft that's seen from close up" {
+  var flight = flight_from(Craft { position: vec2(-30.0, 0.0) })
+  var bare = Frame.new(cells), marked = Frame.new(cells)
+  draw_flight(edit bare, flight, Forecast.of(flight))
+  flight.plan.put(0, Burn { turn_left: 1 })
+  draw_flight(edit marked, flight, Forecast.of(flight))
+  expect marked.text().count("◆") == 1 and Picture.of(bare, palette.craft).dots.size > 20
+  expect Picture.of(marked, palette.craft).dots == Picture.of(bare, palette.craft).dots
+}
+
+test "the craft is drawn where it will be at the cursor, and pointing as it will" {
+  var flight = Flight.new(missions.all[1])
+  flight.plan.put(0, Burn { up: -3, turn_left: 1 })
+  (lead, arrow) = each((0, '▶'), (450, '▲'), (900, '◀'), (6750, '▼'))
+  found = cells_with(arrow, flight, lead)
+
+  for _ in 0..lead { flight.step() }
+  camera = Camera.following(flight.craft.position, flight.mission.berth.face, cells, 0)
+  expect found == [camera.cell_at(flight.craft.position)]
 }

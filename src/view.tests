@@ -814,3 +814,54 @@ test "a burn can be changed until the clock leaves its second, and is then out o
     game.expect_shown(["FUEL LEFT 67 of 80", " 0 planned", "IF YOU COAST", "You dock in 5:53", "*"])
   }
 }
+
+test "the panel and the map are of the craft at the cursor, with that second's burn counted" {
+  var game = Game.planning(6, solutions[5])
+  game.expect_shown(["You dock in 1:42:34", "Offset m 0.54", "Closing cm/s 2.2"])
+  game.move_cursor_to(450)
+  game.expect_shown(["AT 7:30", "Angle ° 90.0", "Turning left 0.2", "▼"])
+  game.move_cursor_to(900)
+  game.expect_shown(["AT 15:00", "Turning 0.0", "▶"])
+  expect game.panel_from("AT 15:00").first_items(9).has("✓ Angle ° 0.0 4.0")
+    and not game.shows("NOW")
+
+  game.press("p")
+  game.expect_shown(["NOW", "Angle ° 180.0", "◀"])
+  game.coast_to_end()
+  game.expect_shown(["DOCKED", "Flight time 1:42:34", "Fuel spent 7 of 26"])
+  game.expect_shown(["Offset m 0.54", "Closing cm/s 2.2"])
+}
+
+test "the panel at the cursor reads as NOW does, after the same pulses by hand" {
+  burns = solutions[1][..each(1..=3)]
+  var planned = Game.planning(2, burns), by_hand = Game.flying(mission: 2)
+  by_hand.fly(burns)
+  foreseen = planned.panel_from("To the port").first_items(8).filter(line => line != "limit")
+  expect foreseen
+    == by_hand.panel_from("To the port").first_items(4) + by_hand.panel_from("NOW")[1..4]
+}
+
+test "a burn in the last second before a touch fires, and one at the touch doesn't" {
+  var game = Game.planning(1, first_docking(0) + [(353, Thruster.ahead, 3)])
+  if each(true, false) {
+    game.expect_shown(["AT 5:53", "To the port", "You bounce off in 5:54", "✗ Closing cm/s 12.3"])
+    game.coast_to_end()
+    game.expect_shown(["BOUNCED OFF", "time 5:54", "✗ Closing cm/s 12.3", "Fuel spent 16 of 80"])
+  } else {
+    game.press("]")
+    expect game.panel_from("AT 5:54").join(" ").starts_with("AT 5:54 The flight has ended by then.")
+    expect game.shows("You dock in 5:54") and not game.shows("To the port")
+    game.coast_to_end()
+    game.expect_shown(["DOCKED", "Flight time 5:54", "Fuel spent 13 of 80"])
+  }
+}
+
+test "the forecast looks past the cursor only while the planner is open" {
+  var game = Game.flying()
+  game.press("{left}{left}{left}p")
+  expect not game.shows("You drift")
+  game.move_cursor_to(3 * 3600)
+  game.expect_shown(["IF YOU COAST", "You drift out of radar"])
+  game.press("p")
+  expect not game.shows("You drift")
+}
