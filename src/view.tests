@@ -865,3 +865,95 @@ test "the forecast looks past the cursor only while the planner is open" {
   game.press("p")
   expect not game.shows("You drift")
 }
+
+test "a plan ends on the same closing screen as taps by hand, however the clock is run" {
+  var planned = Game.planning(2, solutions[1]), by_hand = Game.flying(mission: 2)
+  by_hand.fly(solutions[1])
+  by_hand.coast_to_last_tick()
+
+  // The keys to start with, and those to press after each real second.
+  (start, interruptions) = each((" ", ""), ("+++ ", ""), ("+++ ", "-- p>p+ + p, "))
+  planned.press(start)
+  while planned.flight().ending is none {
+    // Nothing is drawn between these ticks, since a frame for each would make the test slow.
+    edit attempt = planned.app.attempt else panic("it isn't flying")
+    for _ in 0..20 { attempt.tick() }
+    if planned.flight().ending is none { planned.press(interruptions) }
+  }
+
+  planned.expect_shown(["DOCKED", "Flight time 1:30:42", "Fuel spent 5 of 36"])
+  expect planned.frame().runs() == by_hand.frame().runs() and planned.flight() == by_hand.flight()
+}
+
+test "every mission can be won with a star by a plan alone" {
+  index = each(0..missions.all.size)
+  var game = Game.planning(index + 1, solutions[index])
+  game.move_cursor_to(3600)  // The fourth docks more than a lap after its last burn.
+  foreseen = game.panel_from("AT CONTACT").first_items(4)
+  game.coast_to_end()
+  game.expect_shown(["DOCKED", "Par ★"])
+  expect index != 3 or game.flight().seconds > 1170 + 92 * 60
+  expect game.panel_from("AT CONTACT").first_items(4) == foreseen
+}
+
+test "any plan flies as its pulses do by hand, through pauses and changes of speed" (
+  burns: [(u8, Thruster)],
+  choices: [u8],
+) {
+  var pulses: List<(Int, Thruster, Int)> = [], second = 0
+  for (wait, thruster) in burns.first_items(6) {
+    pulses.push((second, thruster, 1 + wait % 3))
+    second += 1 + wait % 5
+  }
+
+  var game = Game.planning(2, pulses), by_hand = Flight.new(missions.all[1])
+  game.press(" ")
+  for choice in choices.first_items(12) {
+    game.press(["+", "++++", "-", " ", "p", "p "][choice % 6])
+    game.wait(100ms)
+  }
+
+  while by_hand.seconds < game.flight().seconds {
+    for (at, thruster, taps) in pulses {
+      if at == by_hand.seconds {
+        for _ in 0..taps { by_hand.fire(thruster) }
+      }
+    }
+
+    by_hand.step()
+  }
+
+  by_hand.plan = game.flight().plan
+  expect game.flight() == by_hand
+  expect by_hand.plan.pulses() == pulses.sum(((_, _, taps)) => taps) - by_hand.pulses.size
+}
+
+test "the smallest terminal cuts nothing off with a plan, in the planner or out of it" {
+  set_time_limit(120s)
+  var game = Game.planning(each(1, 2), [])
+  game.session.resize((least_columns, least_rows))
+  for keys in [
+    right.repeat(9) + down.repeat(4),
+    ">".repeat(6),
+    backspace + "\t" + backspace + ">".repeat(180) + (left + up + "a").repeat(27),
+    "p" + "ad".repeat(40),
+    "p",
+  ] {
+    game.press(keys)
+    expect not game.shows("…")
+    game.press("p")
+    expect not game.shows("…") and game.shows("q give up")
+    game.press("p")
+  }
+}
+
+test "no keys break the planner" (mission: u8, choices: [u8]) {
+  var game = Game.planning(mission % missions.all.size + 1, [(1, :ahead, 9), (3, :down, 4)])
+  for choice in choices.first_items(20) {
+    events = game.session.active_events()
+    game.session.send_event(events[choice % events.size])
+    game.wait(50ms)
+  }
+
+  expect game.shows(" planned") or game.shows("Fuel spent") or game.shows("Choose a mission")
+}
