@@ -115,8 +115,10 @@ fn handle_planning(edit attempt: Attempt) {
   }
 
   if ui.is_pressed(:tab) { attempt.plan(:next_burn) }
-  if ui.is_pressed(:backspace) { attempt.plan(:delete) }
   if ui.is_pressed(:char('p')) or ui.is_pressed(:escape) { attempt.close_planner() }
+
+  // Some terminals send Backspace as Ctrl-H.
+  if ui.is_pressed(:backspace) or ui.is_pressed(:char('h'), mods: :ctrl) { attempt.plan(:delete) }
 }
 
 fn clock_status(attempt: Attempt) -> Text {

@@ -764,7 +764,7 @@ test "a burn slides with the cursor, Tab goes round the burns, and Backspace del
     expect game.shows("cursor at {burn}")
   }
 
-  game.press(backspace)
+  game.press(each(backspace, "\x08"))
   game.expect_shown(["2 planned, cursor at 1:16:07 (no burn)", "FUEL LEFT 36 of 36"])
 }
 
