@@ -1,4 +1,5 @@
-// Wins the first mission in the built program, PROGRAM, on a terminal of its own.
+// Wins the first mission in the built program, PROGRAM, on a terminal of its own. It does so by
+// hand and then by a plan, and times the keys on the longest plan.
 import exec
 import net
 import settings
@@ -11,6 +12,24 @@ fn wait_for(terminal: net.Conn, edit screen: tui.Pane, text: Str) {
     output = tasks.limit_waits(10s, () => terminal.next()) catch _ { none }
     _ = screen.push(output else panic("it didn't show {text}, but {screen.frame(0).text()}"))
   }
+}
+
+// Plans the whole tank as 80 burns that end three hours away, and moves the cursor among them.
+fn time_longest_plan(terminal: net.Conn, edit screen: tui.Pane) {
+  terminal.add(("p" + ">".repeat(100) + ">a>d".repeat(40)).bytes)
+  wait_for(terminal, edit screen, "80 planned, cursor at 3:00:00 d1")
+
+  start = Clock.monotonic()
+  for _ in 0..50 {
+    terminal.add(",".bytes)
+    wait_for(terminal, edit screen, "AT 2:59:59")
+    terminal.add(".".bytes)
+    wait_for(terminal, edit screen, "AT 3:00:00")
+  }
+
+  // A key that's held repeats about every 33 ms. Each takes about 3 ms on an idle machine.
+  each_key = (Clock.monotonic() - start) / 100
+  if each_key > 33ms { panic("a key takes {each_key} on the longest plan") }
 }
 
 fn main() {
@@ -35,6 +54,14 @@ fn main() {
   wait_for(terminal, edit screen, "DOCKED")
   wait_for(terminal, edit screen, "13 of 80")
   wait_for(terminal, edit screen, "5:54")
+
+  terminal.add("r".bytes)
+  time_longest_plan(terminal, edit screen)
+  terminal.add(("qrp>" + "\x1b[C".repeat(9) + "\x1b[B".repeat(4)).bytes)
+  wait_for(terminal, edit screen, "You dock in 6:54")
+  terminal.add("+++ ".bytes)
+  wait_for(terminal, edit screen, "DOCKED")
+  wait_for(terminal, edit screen, "6:54")
   wait_for(terminal, edit screen, "q quit")
   terminal.add("q".bytes)
 
