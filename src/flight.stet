@@ -77,15 +77,43 @@ pub fn Flight.step(edit self) {
   claim if old @ending is none { @seconds == old @seconds + 1 } else { identical(self, old self) }
 
   if @ending is not none { return }
-  @fire_burn()
+  @fire_burn(@plan.at(@seconds))
+  @plan.remove(@seconds)
   @coast_second()
 }
 
-// Fires the present second's burn, a pulse at a time as a player would, and takes it off the plan.
-fn Flight.fire_burn(edit self) {
-  burn = @plan.at(@seconds)
-  for earlier in 0..burn.pulses() { @fire(burn.thruster(earlier)) }
-  @plan.remove(@seconds)
+// Whether this is what a flight becomes when it asks for the first `asked` pulses of a burn. As
+// many fire as there's fuel for, each is recorded, and nothing else changes.
+spec fn Flight.is_after_asking(self, before: Flight, burn: Burn, asked: Int) -> Bool {
+  fired = min(asked, before.fuel)
+  @fuel == before.fuel - fired
+    and identical(@craft, burn.after_pulses(before.craft, fired))
+    and identical(@craft.position, before.craft.position)
+    and @pulses.size == before.pulses.size + fired
+    and every index in 0..before.pulses.size { identical(@pulses[index], before.pulses[index]) }
+    and every index in before.pulses.size..@pulses.size {
+      thruster = burn.thruster(index - before.pulses.size)
+      identical(@pulses[index], Pulse { thruster, second: @seconds, position: @craft.position })
+    }
+    and @ending is none
+    and @seconds == before.seconds
+    and identical(@mission, before.mission)
+    and identical(@track, before.track)
+    and identical(@speeds, before.speeds)
+    and identical(@plan, before.plan)
+}
+
+// A pulse at a time, as a player would.
+fn Flight.fire_burn(edit self, burn: Burn) {
+  proved require @ending is none
+
+  claim @is_after_asking(old self, burn, burn.cost())
+
+  for earlier in 0..burn.pulses() {
+    invariant @is_after_asking(old self, burn, earlier)
+
+    @fire(burn.thruster(earlier))
+  }
 }
 
 // Flies on for one second or until a touch. Either counts as a second.
@@ -115,10 +143,10 @@ pub spec fn Flight.fuel_after(self, seconds: Int) -> Int {
   claim 0 <= result <= @fuel
 
   if seconds <= 0 { return @fuel }
-  max(@fuel_after(seconds - 1) - @burn_after(seconds - 1).pulses(), 0)
+  max(@fuel_after(seconds - 1) - @burn_after(seconds - 1).cost(), 0)
 }
 
-pub spec fn Flight.burn_after(self, seconds: Int) -> Burn { @plan.at(@seconds + seconds) }
+pub spec fn Flight.burn_after(self, seconds: Int) -> Burn { @plan.burn_at(@seconds + seconds) }
 
 // The craft as it is if this flight is left alone for this many seconds, and lasts that long.
 pub spec fn Flight.craft_after(self, seconds: Int) -> Craft {
@@ -129,7 +157,7 @@ pub spec fn Flight.craft_after(self, seconds: Int) -> Craft {
 // A craft with as much of the burn that's this many seconds away as there will be fuel for.
 pub spec fn Flight.with_burn_after(self, craft: Craft, seconds: Int) -> Craft {
   burn = @burn_after(seconds)
-  burn.after_pulses(craft, min(burn.pulses(), @fuel_after(seconds)))
+  burn.after_pulses(craft, min(burn.cost(), @fuel_after(seconds)))
 }
 
 // The ending that this flight has if it's left alone for this many seconds, and lasts that long.
@@ -152,7 +180,7 @@ pub spec fn Flight.has_flown_from(self, earlier: Flight) -> Bool {
     and every second in 0..flown { earlier.ending_after(second) is none }
     and every second: Int {
       has_fired = earlier.seconds <= second < @seconds
-      @plan.at(second) == if has_fired { Burn {} } else { earlier.plan.at(second) }
+      @plan.burn_at(second) == if has_fired { Burn {} } else { earlier.plan.burn_at(second) }
     }
 }
 
@@ -165,6 +193,24 @@ pub proof fn stretches_join(first: Flight, second: Flight, third: Flight) {
   spec earlier = second.seconds - first.seconds
   prove every later in 0..=third.seconds - second.seconds {
     identical(second.craft_after(later), first.craft_after(earlier + later))
+      and second.fuel_after(later) == first.fuel_after(earlier + later)
+  } by {
+    future_is_kept(first, second, later)
+  }
+}
+
+// Flying part of the way, and dropping the burns that have fired, changes nothing that's to come.
+proof fn future_is_kept(first: Flight, second: Flight, later: Int) {
+  require second.has_flown_from(first), later >= 0
+
+  spec earlier = second.seconds - first.seconds
+
+  claim identical(second.craft_after(later), first.craft_after(earlier + later))
+  claim second.fuel_after(later) == first.fuel_after(earlier + later)
+
+  if later > 0 {
+    future_is_kept(first, second, later - 1)
+    prove second.burn_after(later - 1) == first.burn_after(earlier + later - 1)
   }
 }
 

@@ -4,7 +4,13 @@ import ./orbit { Craft, Thruster }
 // Each field counts pulses, and is negative for the opposite thruster, so a burn never has both.
 pub data Burn { ahead: Int = 0, up: Int = 0, turn_left: Int = 0 }
 
-pub fn Burn.pulses(self) -> Size { @ahead.abs() + @up.abs() + @turn_left.abs() }
+pub spec fn Burn.cost(self) -> Int { @ahead.abs() + @up.abs() + @turn_left.abs() }
+
+pub fn Burn.pulses(self) -> Size {
+  claim result == @cost()
+
+  @ahead.abs() + @up.abs() + @turn_left.abs()
+}
 
 // A tap adds a pulse, or takes away an opposite one.
 pub fn Burn.after_tap(self, thruster: Thruster) -> Burn {
@@ -55,7 +61,15 @@ pub fn Plan.new() -> Plan { Plan {} }
 // The burn has no pulses if nothing is planned for that second.
 pub fn Plan.at(self, second: Int) -> Burn { @burns.get(second) else Burn {} }
 
-pub fn Plan.pulses(self) -> Int { @burns.values().sum(burn => burn.pulses()) }
+pub spec fn Plan.burn_at(self, second: Int) -> Burn { @burns.get(second) else Burn {} }
+
+pub spec fn Plan.cost(self) -> Int { @burns.values().sum(burn => burn.cost()) }
+
+pub fn Plan.pulses(self) -> Int {
+  claim result == @cost()
+
+  @burns.values().sum(burn => burn.pulses())
+}
 
 // The second of the first burn at this one or later.
 pub fn Plan.first_from(self, earliest: Int) -> Int? {
@@ -64,8 +78,10 @@ pub fn Plan.first_from(self, earliest: Int) -> Int? {
 
 pub fn Plan.put(edit self, second: Int, burn: Burn) {
   claim every other: Int {
-    @at(other) == if other == second { burn } else { (old self).at(other) }
+    @burn_at(other) == if other == second { burn } else { (old self).burn_at(other) }
   }
+
+  claim @cost() == (old self).cost() - (old self).burn_at(second).cost() + burn.cost()
 
   if burn == Burn {} { _ = @burns.swap_remove(second) } else { @burns[second] = burn }
 }

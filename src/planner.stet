@@ -29,13 +29,13 @@ pub fn Planner.apply(edit self, command: Command, edit flight: Flight) {
   claim flight.is_same_but_for_plan(old flight)
   claim every second: Int {
     flight.seconds <= second <= flight.seconds + 10_800
-      or flight.plan.at(second) == (old flight).plan.at(second)
+      or flight.plan.burn_at(second) == (old flight).plan.burn_at(second)
   }
 
   // It adds no pulse that there's no fuel for, and only a tap or a delete changes how many there
   // are.
-  claim flight.plan.pulses() <= max((old flight).plan.pulses(), flight.fuel)
-  claim command is :tap(_) | :delete or flight.plan.pulses() == (old flight).plan.pulses()
+  claim flight.plan.cost() <= max((old flight).plan.cost(), flight.fuel)
+  claim command is :tap(_) | :delete or flight.plan.cost() == (old flight).plan.cost()
 
   cursor = @cursor(flight)
   @has_refused = false
