@@ -76,11 +76,12 @@ pub fn Attempt.zoom_by(edit self, steps: Int) {
 }
 
 // Takes one tick at each of these paces, which may be paused or at any speed. The claim is that the
-// flight is then where the forecast from before the first tick says, and has ended as it says.
-pub fn clock_follows_forecast(start: Attempt, paces: [Pace]) -> ProofOnly<Bool> {
+// flight is then where the forecast from before the first tick says, and has ended as it says,
+// wherever the planner's cursor was.
+pub fn clock_follows_forecast(start: Attempt, lead: Size, paces: [Pace]) -> ProofOnly<Bool> {
   claim result
 
-  foreseen = Forecast.of(start.flight)
+  foreseen = Forecast.of(start.flight, lead)
   var attempt = copy start
   for chosen in paces {
     // All the ticks so far are one stretch, and a forecast is that same stretch.
@@ -92,7 +93,7 @@ pub fn clock_follows_forecast(start: Attempt, paces: [Pace]) -> ProofOnly<Bool> 
     proof flight.stretches_join(start.flight, before, attempt.flight)
   }
 
-  proof_only(foreseen.foresees(start.flight, attempt.flight))
+  proof_only(foreseen.foresees(start.flight, lead, attempt.flight))
 }
 
 pub type App {

@@ -122,6 +122,7 @@ fn Flight.coast_second(edit self) {
   claim @seconds == old @seconds + 1 and identical(@plan, old @plan)
   claim identical(@craft, contact.after_second(@mission, old @craft))
   claim @ending == @mission.ending_at(@craft)
+  claim identical(@speeds, with_speed(with_speed(old @speeds, old @craft), @craft))
 
   is_recorded = @track.last() is some(last) and (@craft.position - last).length() < track_spacing
   if not is_recorded { @track.push(@craft.position) }
@@ -132,6 +133,11 @@ fn Flight.coast_second(edit self) {
   @seconds += 1
   @ending = @mission.ending_at(@craft)
   note_change(edit @speeds, @speed())
+}
+
+spec fn with_speed(speeds: [Speed], craft: Craft) -> [Speed] {
+  speed = Speed { second: craft.age, mm: docking.speed_mm(craft.speed(), craft.age) }
+  if speeds.last()?.mm == speed.mm { speeds } else { speeds + [speed] }
 }
 
 fn note_change(edit speeds: List<Speed>, speed: Speed) {
@@ -182,6 +188,58 @@ pub spec fn Flight.has_flown_from(self, earlier: Flight) -> Bool {
       has_fired = earlier.seconds <= second < @seconds
       @plan.burn_at(second) == if has_fired { Burn {} } else { earlier.plan.burn_at(second) }
     }
+}
+
+// With nothing planned, a flight that's left alone only coasts, and spends nothing.
+pub proof fn unplanned_flight_coasts(flight: Flight, seconds: Int) {
+  require flight.plan.burns.is_empty()
+
+  claim identical(
+    flight.craft_after(seconds),
+    contact.after_seconds(flight.mission, flight.craft, seconds),
+  )
+  claim flight.fuel_after(seconds) == flight.fuel
+
+  if seconds > 0 { unplanned_flight_coasts(flight, seconds - 1) }
+}
+
+// Leaves one second by the plan, and again by tapping its burn by hand. The claim is that the two
+// flights are then the same in everything, including what the closing screen is drawn from.
+pub fn burn_flies_as_taps(start: Flight) -> ProofOnly<Bool> {
+  require start.ending is none
+
+  claim result
+
+  proof maps_go_by_entries()
+  burn = start.plan.at(start.seconds)
+  var planned = copy start, by_hand = copy start
+  planned.step()
+
+  for taps in 0..burn.ahead.abs() {
+    invariant by_hand.is_after_asking(start, burn, taps)
+
+    by_hand.fire(if burn.ahead < 0 { :back } else { :ahead })
+  }
+
+  for taps in 0..burn.up.abs() {
+    invariant by_hand.is_after_asking(start, burn, burn.ahead.abs() + taps)
+
+    by_hand.fire(if burn.up < 0 { :down } else { :up })
+  }
+
+  for taps in 0..burn.turn_left.abs() {
+    invariant by_hand.is_after_asking(start, burn, burn.ahead.abs() + burn.up.abs() + taps)
+
+    by_hand.fire(if burn.turn_left < 0 { :turn_right } else { :turn_left })
+  }
+
+  by_hand.plan.remove(start.seconds)
+  by_hand.step()
+
+  prove identical(planned.pulses, by_hand.pulses)
+  prove identical(planned.speeds, by_hand.speeds)
+  prove identical(planned.plan, by_hand.plan)
+  proof_only(identical(planned, by_hand))
 }
 
 // Two stretches in a row are one longer one, so it doesn't matter how the ticks divide it up.

@@ -71,9 +71,9 @@ pub fn Forecast.of(flight: Flight, lead: Size = 0) -> Forecast {
 
 // Whether a flight is at its second on the forecast of `start`, with the ending that's foreseen
 // there. It can only be past the end of a forecast that stops for no reason but its horizon.
-pub spec fn Forecast.foresees(self, start: Flight, later: Flight) -> Bool {
+pub spec fn Forecast.foresees(self, start: Flight, lead: Size, later: Flight) -> Bool {
   flown = later.seconds - start.seconds
-  if flown >= @path.size { return @ending is none and flown > horizon(start, 0) }
+  if flown >= @path.size { return @ending is none and flown > horizon(start, lead) }
   flown >= 0
     and identical(later.craft, @path[flown])
     and later.ending == if flown == @path.size - 1 { @ending } else { none }
@@ -90,10 +90,10 @@ pub fn Forecast.nearest_to(self, point: Vector) -> Size {
 
 // Flies a flight beside its forecast. The claim is that, for any flight, they agree at every second
 // and in how they end.
-pub fn forecast_comes_true(start: Flight) -> ProofOnly<Bool> {
+pub fn forecast_comes_true(start: Flight, lead: Size) -> ProofOnly<Bool> {
   claim result
 
-  forecast = Forecast.of(start)
+  forecast = Forecast.of(start, lead)
   var flown = copy start
   spec var has_agreed = identical(flown.craft, forecast.path[0])
   for second in 1..forecast.path.size {
