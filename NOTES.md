@@ -1,7 +1,8 @@
 # Notes
 
 ## Open questions
-None.
+- What should a skip do if the flight ends at or before the cursor? The ticket doesn't say. It flies to
+  that ending, even a collision, since that's where the planner shows the craft. It could refuse instead.
 
 ## Rules that must always hold
 1. I dock exactly when my offset, angle and closing speed are within the limits shown at the instant
@@ -20,6 +21,8 @@ None.
 9. The speed at contact never reads lower than the closing speed beside it.
 10. A plan flies exactly as the same pulses would if I tapped them by hand at those seconds, at every
     clock speed.
+11. A skip never fires or changes the burn at the cursor, or a later one.
+12. Skipped time is flight time. The closing screen's plot, charts and figures cover it like any other.
 
 ## Other rules
 - The flight is in the plane of a 92-minute orbit. The craft collides as a disc of radius 2 m.
@@ -50,11 +53,13 @@ None.
   by hand in that second. It's then out of the plan, even if the tank ran dry. A burn at or after the
   second at which the flight ends never fires.
 - A pulse can be planned only while fewer are planned than there's fuel left. Burns that the flight
-  won't reach count too. The reason for a refusal shows until the next key that plans or moves the
-  cursor. Taps by hand can leave the plan short of fuel, and a warning shows for as long as it is.
+  won't reach count too. The reason for a refusal shows until the next key that plans, skips or moves
+  the cursor. Taps by hand can leave the plan short of fuel, and a warning shows for as long as it is.
 - The cursor ranges from the present second to three hours later, and a move past either end stops
   there. A slide may jump over a burn. It does nothing, and the cursor stays, if there's no burn at the
   cursor, or it would land on another or outside that range.
+- A skip stops at any ending on the way to the cursor, and the closing screen follows. The ending counts
+  as any other does, for a star too.
 - In the planner, the map follows the craft at the cursor, or at its end if the flight is over by then.
   The planner's keys take the briefing's place.
 - The map marks each burn that the flight will reach. A mark that the craft or the forecast's ✓ or ✗
@@ -64,7 +69,8 @@ None.
 - The - key chooses the next speed below the one that's shown, even if the port is holding that down.
   The + key raises the chosen speed, which shows only once the craft is far enough away.
 - On the closing screen, q quits and Esc goes back to the missions. Unless the player gave up, both do
-  nothing for the first half second, since they may have been meant for the flight.
+  nothing for the first half second, since they may have been meant for the flight. So does Enter, if
+  it was a skip that ended the flight.
 - A key that's pressed with Alt does nothing. A terminal sends that as Esc and the key, so nor does an
   Esc that another key follows within 50 ms.
 - A flight waits while the terminal is too small.
