@@ -1,11 +1,11 @@
-// Changes a flight's plan, at a cursor that's a second on the mission's clock.
+// Changes a flight's plan at a cursor, which is a second on the mission's clock, or skips to it.
 import ./flight { Flight }
 import ./orbit { Thruster }
 import ./plan { Plan }
 
 const max_lead = 3 * 3600
 
-// Seconds from now. The clock stands still for as long as the planner is open.
+// Seconds from now. While the planner is open, only a skip moves the clock.
 type Lead = Int where 0 <= it <= max_lead
 
 pub type Command =
@@ -52,6 +52,13 @@ pub fn Planner.apply(edit self, command: Command, edit flight: Flight) {
       if slide(edit flight.plan, cursor, cursor + seconds) { @lead = lead }
     }
   }
+}
+
+// Flies to the cursor, or to the flight's end if that comes first. It takes the steps that the
+// clock would, so the time is recorded like any other.
+pub fn Planner.skip(edit self, edit flight: Flight) {
+  for _ in 0..@lead { flight.step() }
+  self = Planner.new()
 }
 
 // Returns false if the tap would add a pulse that there's no fuel for.

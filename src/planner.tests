@@ -41,6 +41,20 @@ fn Model.apply(edit self, command: Command, fuel: Int) {
   }
 }
 
+// Waits for the cursor's second, and taps each pulse by hand as its own second comes.
+fn Model.skip(edit self, edit by_hand: Flight) {
+  while by_hand.seconds < @cursor and by_hand.ending is none {
+    for (_, thruster) in in_order(@pulses.filter(((second, _)) => second == by_hand.seconds)) {
+      by_hand.fire(thruster)
+    }
+
+    by_hand.step()
+  }
+
+  (@now, @cursor, @has_refused) = (by_hand.seconds, by_hand.seconds, false)
+  @pulses.retain(((second, _)) => second >= by_hand.seconds)
+}
+
 fn in_order(pulses: [(Int, Thruster)]) -> List<(Int, Thruster)> {
   pulses.sorted_by(((second, thruster)) => (second, Int(thruster)))
 }
@@ -55,6 +69,12 @@ fn pulses_of(plan: Plan) -> List<(Int, Thruster)> {
   pulses
 }
 
+fn Flight.without_plan(self) -> Flight {
+  var bare = copy self
+  bare.plan = Plan.new()
+  bare
+}
+
 table Stride  | seconds: Int {
   second_on   | 1
   second_back | -1
@@ -62,14 +82,22 @@ table Stride  | seconds: Int {
   minute_back | -60
 }
 
-type Play = move(Stride) | leap(Bool) | next_burn | tap(Thruster) | delete | slide(Stride) | by_hand
+type Play =
+  | move(Stride)
+  | leap(Bool)
+  | next_burn
+  | tap(Thruster)
+  | delete
+  | slide(Stride)
+  | by_hand
+  | skip
 
 test "any commands do what a plain model does" (now: u8, tank: u8, plays: List<Play>) {
   var flight = Flight.new(Mission { ..missions.all[0], fuel: tank % 8 })
   for _ in 0..now { flight.step() }
-  var planner = Planner.new(), model = Model { now, cursor: now }
+  var planner = Planner.new(), model = Model { now, cursor: now }, by_hand = copy flight
   for play in plays {
-    command: Command = match play {
+    command: Command? = match play {
       :move(stride) => :move(stride.seconds)
       :leap(is_on) => :move(if is_on { 10_740 } else { -10_740 })
       :next_burn => :next_burn
@@ -78,12 +106,22 @@ test "any commands do what a plain model does" (now: u8, tank: u8, plays: List<P
       :slide(stride) => :slide(stride.seconds)
       :by_hand => {
         flight.fire(:up)
+        by_hand.fire(:up)
         continue
+      }
+      :skip => {
+        planner.skip(edit flight)
+        model.skip(edit by_hand)
+        expect flight.without_plan() == by_hand
+        none
       }
     }
 
-    planner.apply(command, edit flight)
-    model.apply(command, flight.fuel)
+    if command is some(given) {
+      planner.apply(given, edit flight)
+      model.apply(given, flight.fuel)
+    }
+
     expect planner.cursor(flight) == model.cursor and planner.has_refused == model.has_refused
     expect in_order(pulses_of(flight.plan)) == in_order(model.pulses)
     expect flight.plan.pulses() == model.pulses.size
@@ -109,4 +147,20 @@ test "a pulse can be taken away from a plan that's short of fuel, but not put ba
   expect not planner.has_refused and flight.plan.pulses() == 2
   planner.apply(:tap(:ahead), edit flight)
   expect planner.has_refused and flight.plan.pulses() == 2
+}
+
+test "a skip fires what there's fuel for, and leaves the burns from the cursor on" {
+  var flight = Flight.new(Mission { ..missions.all[0], fuel: 5 }), planner = Planner.new()
+  for thruster in [Thruster.ahead, :down, :turn_left, :back, :up] {
+    planner.apply(:tap(thruster), edit flight)
+    planner.apply(:move(1), edit flight)
+  }
+
+  for _ in 0..3 { flight.fire(:up) }
+  planner.apply(:move(-2), edit flight)
+  planner.skip(edit flight)
+  expect flight.seconds == 3 and planner.lead == 0 and flight.fuel == 0
+  expect flight.pulses[3..].map(pulse => (pulse.second, pulse.thruster))
+    == [(0, :ahead), (1, :down)]
+  expect in_order(pulses_of(flight.plan)) == [(3, :back), (4, :up)]
 }
