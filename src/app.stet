@@ -62,6 +62,11 @@ pub fn Attempt.plan(edit self, command: Command) {
   planner.apply(command, edit @flight)
 }
 
+pub fn Attempt.skip(edit self) {
+  edit planner = @planner else panic("only an open planner has a cursor to skip to")
+  planner.skip(edit @flight)
+}
+
 pub fn Attempt.give_up(edit self) {
   claim @flight.is_after_giving_up(old @flight)
 

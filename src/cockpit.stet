@@ -42,6 +42,7 @@ const planner_keys = [
 
 const cursor_keys = [(", .", "second"), ("< >", "minute"), ("tab", "next burn")]
 const burn_keys = [("[ ] \{ }", "slide burn"), ("backspace", "delete")]
+const skip_keys = [("enter", "skip to the cursor")]
 
 // The key that moves the cursor by each number of seconds, and the key that slides a burn by it.
 const strides = [(-1, ',', '['), (1, '.', ']'), (-60, '<', '{'), (60, '>', '}')]
@@ -67,6 +68,7 @@ pub fn show(edit attempt: Attempt) {
       if attempt.planner is not none {
         widgets.key_line(cursor_keys)
         widgets.key_line(burn_keys)
+        widgets.key_line(skip_keys)
       } else if attempt.flight.seconds == 0 {
         ui.text(attempt.flight.mission.briefing)
       }
@@ -115,6 +117,7 @@ fn handle_planning(edit attempt: Attempt) {
   }
 
   if ui.is_pressed(:tab) { attempt.plan(:next_burn) }
+  if ui.is_pressed(:enter) { attempt.skip() }
   if ui.is_pressed(:char('p')) or ui.is_pressed(:escape) { attempt.close_planner() }
 
   // Some terminals send Backspace as Ctrl-H.
