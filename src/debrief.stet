@@ -39,14 +39,17 @@ pub fn offer_keys(edit app: App) {
   edit attempt = app.attempt else panic("a closing screen is that of an attempt")
   if ui.after("reaction", reaction_time) { attempt.is_ending_known = true }
 
-  var keys: List<(Str, Str)> = [("enter", "missions"), ("r", "try again")]
+  // In the planner, Enter skips. So if that was open at the end, Enter has to wait too.
+  takes_enter = attempt.is_ending_known or attempt.planner is none
+  var keys: List<(Str, Str)> = [("r", "try again")]
+  if takes_enter { keys.insert(0, ("enter", "missions")) }
   if attempt.is_ending_known {
     keys.push(("q", "quit"))
     if ui.is_pressed(:char('q')) { ui.quit() }
     if ui.is_pressed(:escape) { app.leave_attempt() }
   }
 
-  if ui.is_pressed(:enter) { app.leave_attempt() }
+  if takes_enter and ui.is_pressed(:enter) { app.leave_attempt() }
   if ui.is_pressed(:char('r')) { app.launch() }
   widgets.key_line(keys)
 }

@@ -1102,3 +1102,54 @@ test "the smallest terminal shows all of the planner's keys, before a skip and a
     expect game.shows("Closing cm/s 9.3 12.0") and not game.shows("…")
   }
 }
+
+test "a skip to an ending, or past it, stops there and shows the same closing screen" {
+  (keys, verdict, second) = each(
+    (right.repeat(9) + down.repeat(4), "DOCKED", 354),
+    (right.repeat(60), "BOUNCED OFF", 58),
+    (right.repeat(12), "COLLISION", 381),
+    (right.repeat(18) + down.repeat(18), "LOST", 2658),
+  )
+  var game = Game.flying(), waited = Game.flying()
+  game.press("p{keys}")
+  game.move_cursor_to(second)
+  game.press("a" + each("", ">a") + "\r")
+  game.expect_shown([verdict, "Flight time {units.clock(second)}"])
+  expect game.flight().plan.at(second).turn_left == 1
+
+  waited.press(keys)
+  waited.coast_to_last_tick()
+  game.wait(500ms)
+  waited.wait(500ms)
+  expect game.frame().runs() == waited.frame().runs()
+}
+
+test "no key that was meant for the planner changes the closing screen that a skip brings" {
+  var game = Game.planning(1, first_docking(0))
+  game.move_cursor_to(600)
+  planner_keys = game.session.active_events()
+  game.press(each("\r", "\r\r\r"))
+  game.expect_shown(["DOCKED", "r try again"])
+  expect not game.shows("enter missions")
+  plot = game.frame().text()
+  for _ in 0..10 {
+    for key in planner_keys {
+      game.session.send_event(key)
+      expect game.frame().text() == plot and not game.session.has_quit()
+    }
+
+    game.wait(50ms)
+  }
+
+  expect game.shows("enter missions r try again q quit")
+  game.press("\r")
+  expect game.shows("The last stretch 13 ★ 13")
+}
+
+test "Enter leaves the closing screen at once, unless a skip ended the flight" {
+  var game = Game.planning(1, first_docking(0))
+  game.press(">\r")
+  if each(true, false) { game.press("q") } else { game.coast_to_last_tick() }
+  game.press("\r")
+  expect game.shows("Choose a mission")
+}
