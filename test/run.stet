@@ -1,5 +1,5 @@
 // Wins the first mission in the built program, PROGRAM, on a terminal of its own. It does so by
-// hand and then by a plan, and times the keys on the longest plan.
+// hand, by a plan and by skips, and times the keys and a skip on the longest plan.
 import exec
 import net
 import settings
@@ -32,6 +32,23 @@ fn time_longest_plan(terminal: net.Conn, edit screen: tui.Pane) {
   if each_key > 33ms { panic("a key takes {each_key} on the longest plan") }
 }
 
+// Skips the three hours of that plan, and then nine times as much again.
+fn time_longest_skips(terminal: net.Conn, edit screen: tui.Pane) {
+  var skipping = 0s
+  for skips in 1..=10 {
+    start = Clock.monotonic()
+    terminal.add("\r".bytes)
+    wait_for(terminal, edit screen, "PAUSED  {3 * skips}:00:00")
+    skipping += Clock.monotonic() - start
+
+    terminal.add(">".repeat(180).bytes)
+    wait_for(terminal, edit screen, "AT {3 * skips + 3}:00:00")
+  }
+
+  // Each takes a few milliseconds on an idle machine.
+  if skipping / 10 > 100ms { panic("a skip of three hours takes {skipping / 10}") }
+}
+
 fn main() {
   program = settings.program("PROGRAM") else panic("PROGRAM isn't set")
   options = exec.Start {
@@ -57,12 +74,20 @@ fn main() {
 
   terminal.add("r".bytes)
   time_longest_plan(terminal, edit screen)
+  time_longest_skips(terminal, edit screen)
   terminal.add(("qrp>" + "\x1b[C".repeat(9) + "\x1b[B".repeat(4)).bytes)
   wait_for(terminal, edit screen, "You dock in 6:54")
   terminal.add("+++ ".bytes)
   wait_for(terminal, edit screen, "DOCKED")
   wait_for(terminal, edit screen, "6:54")
-  wait_for(terminal, edit screen, "q quit")
+
+  // The first Enter skips to the burn, the second to the docking, and the third comes too soon.
+  terminal.add(("rp>>" + "\x1b[C".repeat(9) + "\x1b[B".repeat(4) + "\r").bytes)
+  wait_for(terminal, edit screen, "PAUSED  2:00")
+  terminal.add(">>>>>>\r\r".bytes)
+  wait_for(terminal, edit screen, "DOCKED")
+  wait_for(terminal, edit screen, "7:54")
+  wait_for(terminal, edit screen, "r try again  q quit")
   terminal.add("q".bytes)
 
   // Read to the end, since it can't end while the terminal's buffer is full.
