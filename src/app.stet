@@ -63,6 +63,14 @@ pub fn Attempt.plan(edit self, command: Command) {
 }
 
 pub fn Attempt.skip(edit self) {
+  spec cursor = (old @flight).seconds + ((old @planner)?.lead else 0)
+
+  claim @flight.has_flown_from(old @flight)
+  claim if @flight.ending is none { @flight.seconds == cursor } else { @flight.seconds <= cursor }
+
+  // The planner stays open, with its cursor at the present, and a pause stays a pause.
+  claim @planner?.lead == 0 and identical(@pace, old @pace) and @zoom == old @zoom
+
   edit planner = @planner else panic("only an open planner has a cursor to skip to")
   planner.skip(edit @flight)
 }
@@ -99,6 +107,28 @@ pub fn clock_follows_forecast(start: Attempt, lead: Size, paces: [Pace]) -> Proo
   }
 
   proof_only(foreseen.foresees(start.flight, lead, attempt.flight))
+}
+
+// Skips to the cursor. The claim is that the craft is then where the planner showed it, and that
+// the mission is over, in the way that was foreseen, just if the planner said so.
+pub fn skip_lands_as_shown(start: Attempt) -> ProofOnly<Bool> {
+  require start.planner is not none
+
+  claim result
+
+  lead = start.planner?.lead else 0
+  shown = Forecast.of(start.flight, lead)
+  var attempt = copy start
+  attempt.skip()
+
+  spec flown = attempt.flight.seconds - start.flight.seconds
+  prove shown.foresees(start.flight, lead, attempt.flight)
+  prove flown == min(lead, shown.seconds())
+  proof_only(
+    flown == min(lead, shown.seconds())
+      and identical(attempt.flight.craft, shown.path[flown])
+      and attempt.flight.ending == if shown.at_cursor is none { shown.ending } else { none }
+  )
 }
 
 pub type App {

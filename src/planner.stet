@@ -57,6 +57,21 @@ pub fn Planner.apply(edit self, command: Command, edit flight: Flight) {
 // Flies to the cursor, or to the flight's end if that comes first. It takes the steps that the
 // clock would, so the time is recorded like any other.
 pub fn Planner.skip(edit self, edit flight: Flight) {
+  spec cursor = (old flight).seconds + old @lead
+
+  claim flight.has_flown_from(old flight) and @lead == 0
+  claim if flight.ending is none { flight.seconds == cursor } else { flight.seconds <= cursor }
+  claim if old @lead == 0 { identical(flight, old flight) }
+
+  // No burn from the cursor on is changed, and no pulse fires at the cursor or later.
+  claim every second: Int {
+    second < cursor or flight.plan.burn_at(second) == (old flight).plan.burn_at(second)
+  }
+
+  claim every index in (old flight).pulses.size..flight.pulses.size {
+    flight.pulses[index].second < cursor
+  }
+
   for _ in 0..@lead { flight.step() }
   self = Planner.new()
 }
