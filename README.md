@@ -37,6 +37,7 @@ cursor, and the forecast follows the plan, with ◆ at each burn or a count wher
 | ← ↑ ↓ →, a, d | Add a pulse to the burn at the cursor, or take an opposite one away. |
 | `[` `]` and `{` `}` | Slide that burn back or on, by a second and by a minute. |
 | Backspace | Delete that burn. |
+| Enter | Skip to the cursor. The clock jumps there and stays paused, with the planner open. |
 | p, Esc | Close the planner, and stay paused. |
 | Space | Close it, and start the clock. |
 
@@ -44,12 +45,17 @@ The zoom, the clock's speed and q work as in flight. A burn fires as the clock l
 you can change it until then. You can't plan more pulses than you have fuel for. If taps by hand leave
 too little, the screen warns you, and the plan's last pulses fire nothing.
 
+A skip flies all the time up to the cursor at once, and can't be undone. The burns before the cursor
+fire, each at its own second, and the one at the cursor doesn't yet. If the flight ends on the way, the
+skip stops there, and you see the closing screen.
+
 To win the second mission on five units, choose "The long way", and then:
 1. Press p, and `>` nine times to reach 9:00. Tap ← once.
 2. Press `>` 15 times and `.` ten times to reach 24:10. Tap ← once.
 3. Press `>` 52 times to reach 1:16:10. Tap → three times. WITH YOUR PLAN says "You dock in 1:30:42".
 4. Try `]` twice, and it says that you bounce off. `[` twice puts the burn back. The tank is still full.
-5. Press Space, and + three times to hurry. The craft flies the burns and docks.
+5. Press Enter to skip to 1:16:10. The first two burns have fired, and you can still change the third.
+6. Press `>` 14 times and Enter to skip to 1:30:10. Press Space, and watch the craft dock.
 
 ## What's proved
 The proofs are about the game's state, and stop short of the keys and the screen. They cover the
@@ -79,6 +85,11 @@ calls that return, so they don't rule out a panic.
 - Planning changes nothing of a flight but its plan, and that only from now to three hours on. It never
   adds a pulse beyond the fuel left, and a slide never changes the number of pulses. That each command
   does what it should is only tested.
+- A skip stops at the cursor, or at the flight's end if that comes first, with the craft where the
+  forecast had it and any ending that was foreseen. It spends fuel just on the burns of the seconds that
+  it leaves, and those are out of the plan. It never fires or changes the burn at the cursor, or a later
+  one. The cursor is then at the present, and the pause, the clock's speed and the zoom are as they
+  were. With the cursor at the present, it leaves the flight as it is.
 - Until the mission is over, each tick flies for as long as its speed says, and not at all in a
   pause. The speed is the chosen one, held to 50 or 10 for a tick that starts near the port.
   Slowing down always gives the next speed below the one in force, until that's real time.
@@ -102,12 +113,16 @@ calls that return, so they don't rule out a panic.
 - That the speed at contact is the craft's whole speed, and that the top speed and both charts match
   every second flown.
 - That every mission can be won within its par, through the keys, both by hand and by a plan.
-- What the planner's commands do, which is compared with a plain model, and that the clock stands still
-  while it's open. A script times the keys on a plan of 80 burns that ends three hours away.
+- What the planner's commands do, which is compared with a plain model, and that only a skip moves the
+  clock while it's open. A script times the keys on a plan of 80 burns that ends three hours away, and
+  skips of three hours.
+- That the closing screen's plot and charts cover skipped time like any other. Skips are compared with
+  flights that wait, and with the same taps by hand.
 - The keys, the timer and everything on the screen. Tests read the screen back, to see that the
   verdict follows from the numbers shown, that the forecast's words come true, and that its dots and
   the plot of the approach cover the path that's flown and nothing else. They also press each of the
-  flight's keys just after a mission ends, to see that the plot stays.
+  flight's keys just after a mission ends, and each of the planner's just after a skip ends one, to
+  see that the plot stays.
 
 ## What's checked at run time
 Indexes, overflow and a few conditions on values, such as that a mission's craft starts at age 0, are
