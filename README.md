@@ -58,47 +58,59 @@ To win the second mission on five units, choose "The long way", and then:
 6. Press `>` 14 times and Enter to skip to 1:30:10. Press Space, and watch the craft dock.
 
 ## What's proved
-The proofs are about the game's state, and stop short of the keys and the screen. They cover the
-calls that return, so they don't rule out a panic.
-- A craft docks exactly when it's touching its port and nothing else, its offset, angle and closing
-  speed are all within the mission's limits, and it isn't backing away. Any other touch of just the
-  port is a bounce, and a touch of anything else is a collision that names a thing touched. A craft
-  that touches nothing flies on, unless it's over 1,000 m away. All of that is judged where each
-  step stops.
-- A step either flies a whole second and ends clear of everything, or stops at an instant at which the
-  craft is touching something and wasn't a trillionth of a second before. That it passes no earlier
-  touch within that second is only tested.
-- The offset, the angle and the closing speed read as the flight's own numbers rounded up, and no
-  higher. The offset and the speed have a tiny allowance for the error of floats, whose size is in
-  NOTES.md. In a flight of up to 100 days, that never lets a craft dock that's 0.1 mm past the limit
-  on its offset, 0.001 mm/s too fast, or backing away at 0.001 mm/s. Nor can one dock at any angle past
-  its limit.
+The proofs are about the game's own numbers. They don't cover the keys or the screen, and they don't
+rule out a panic. They also take the game's word for what the craft is touching. That it's right about
+that, and misses no brief touch in the middle of a second, is only tested. So the rule that you can't
+fly through anything is tested, and not proved.
+
+**How a flight ends**
+- The craft flies a second at a time. It either ends that second clear of everything, or stops within
+  it, at an instant when it has just come to touch something. It's judged where it then is.
+- It docks exactly when it's touching its port and nothing else, its offset, angle and closing speed
+  are all within the mission's limits, and it isn't backing away.
+- Any other touch of just the port is a bounce. A touch of anything else is a collision, which names a
+  thing touched. A craft that touches nothing flies on, unless it's over 1,000 m from the station.
+
+**The readings**
+- The offset, the angle and the closing speed are rounded up to the last digit, and no higher. The
+  offset and the speed first get a tiny allowance for the arithmetic's own error, given in NOTES.md.
+- In a flight of up to 100 days, no craft docks that's more than 0.1 mm past the limit on its offset,
+  more than 0.001 mm/s too fast, backing away faster than 0.001 mm/s, or at any angle past its limit.
 - The speed at contact never reads lower than the closing speed, at up to 1 km/s.
-- A flight whose thrusters and plan are left alone is where its forecast says at every second, and ends
-  as it says, with the same readings. That holds at every clock speed, and through any pauses and
-  changes of speed. Unless the flight ends first, the forecast looks one orbit past the last burn, or
-  past the cursor if that's later. Its craft at the cursor has as much of that second's burn as there
-  will be fuel for.
-- Leaving a second with a burn planned gives just the same flight as tapping ← or →, then ↑ or ↓, then
-  a or d by hand, even if the tank runs dry. The burns of the seconds that have been left are out of
-  the plan, and the others stay. A tap by hand leaves the plan alone, and an attempt starts with none.
-- Planning changes nothing of a flight but its plan, and that only from now to three hours on. It never
-  adds a pulse beyond the fuel left, and a slide never changes the number of pulses. That each command
-  does what it should is only tested.
-- A skip stops at the cursor, or at the flight's end if that comes first, with the craft where the
-  forecast had it and any ending that was foreseen. It spends fuel just on the burns of the seconds that
-  it leaves, and those are out of the plan. It never fires or changes the burn at the cursor, or a later
-  one. The cursor is then at the present, and the pause, the clock's speed and the zoom are as they
-  were. With the cursor at the present, it leaves the flight as it is.
-- Until the mission is over, each tick flies for as long as its speed says, and not at all in a
-  pause. The speed is the chosen one, held to 50 or 10 for a tick that starts near the port.
-  Slowing down always gives the next speed below the one in force, until that's real time.
+
+**Fuel and motion**
 - Every pulse that fires costs exactly one unit of fuel, nothing else costs any, and an empty tank fires
-  nothing. A pulse takes no time and doesn't move the craft or end the mission.
-- Over one second, a craft in a circular orbit keeps its height, and falls behind or pulls ahead by
-  1.7 mm for each meter that it's higher or lower.
-- Starting or leaving a mission records only a docking, for the selected mission, and keeps the least
-  fuel.
+  nothing. A pulse takes no time, leaves the craft where it is, and doesn't end the mission.
+- Higher craft fall behind and lower ones pull ahead. That's proved just for one second of a circular
+  orbit, in which a craft keeps its height and drifts 1.7 mm for each meter above or below the station.
+
+**The forecast**
+- If you leave the thrusters and the plan alone, the craft is where the forecast says at every second,
+  and the flight ends as it says, with the same readings. Pauses and clock speeds make no difference.
+  Finding the nearest pass, as in "You miss the port by 20.4 m", is only tested.
+- Unless the flight ends first, the forecast looks one orbit past the latest of the present, the last
+  burn and the cursor. The craft at the cursor has as much of that second's burn as there'll be fuel for.
+
+**Plans and skips**
+- A burn gives just the same flight as tapping ← or →, then ↑ or ↓, then a or d by hand at that second,
+  even if the tank runs dry.
+- Every attempt starts with an empty plan. A burn is out of the plan once the clock has left its second,
+  and later burns stay. A tap by hand leaves the plan alone.
+- Planning changes nothing of a flight but its plan, and that only from now to three hours on. It never
+  adds a pulse beyond the fuel left, and a slide never changes the number of pulses. That each change to
+  the plan or the cursor is the one that you asked for is only tested.
+- A skip stops at the cursor, or at the flight's end if that comes first. The craft is where the
+  forecast had it, and any ending is the one foreseen. A skip to the present leaves the flight as it is.
+- A skip spends fuel just on the burns that it passes, and those are then out of the plan. It never
+  fires or changes the burn at the cursor, or a later one.
+- After a skip, the cursor is at the present. The pause, the clock's speed and the zoom are as they were.
+
+**The clock and the records**
+- Until the mission is over, each tick of the game's timer flies for as long as the clock's speed says,
+  and not at all in a pause. That the timer ticks twenty times in a real second is only tested.
+- The speed is the one that you chose, but at most ×50 for a tick that starts within 30 m of the port,
+  and ×10 within 5 m. Slowing down gives the next speed below the one in force, down to real time.
+- Only a docking sets a record. It's for the mission that's selected, and the least fuel is kept.
 
 ## What's only tested
 - The geometry under those rules: what counts as touching, which is compared with an exact model,
