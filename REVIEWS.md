@@ -40,3 +40,41 @@ All of it was in the built program, on a terminal.
 - Alt with letters, digits, punctuation, Enter, Tab and an arrow, as well as a paste, control keys, held
   keys, and keys just after several endings in a row.
 - Resizing in flight from 1 by 1 to 500 by 150, a terminal that's too small on each screen, and Ctrl-Z.
+
+## 2027-01-09, at 5f6ca9d
+A second look, at what the first left out: the map, the forecast's other outcomes, the clock's real rate
+and the terminal. One cosmetic bug. Alt-Esc, above, still happens.
+
+### Bug: at full zoom beside the port, a burn loses its mark
+- **Input.** On a terminal of 80 by 24, start mission 1 and tap →9 ↓4. Press p, `>` five times and `.` 53
+  times, to reach 5:53. Tap → once, and press z four times.
+- **Right answer.** A ◆ on the map. The flight reaches this burn, and the craft is in the middle of the
+  view. NOTES.md says that each such burn is marked, and just above the craft if that would hide it.
+- **What it did.** It says "1 planned, cursor at 5:53 →1", and the ◆ shows until the fourth z. Then
+  there's none. At 100 by 30, a burn at 5:48, 5:50 or 5:53 loses its mark in the same way.
+
+It's minor, since the burn is still listed under the map, and one x brings the mark back.
+
+### For the owner to decide
+I saw both happen, and don't count them as bugs.
+1. **Should the widest zoom always fit the whole plan?** The zoom is relative to the craft's distance
+   from the port. With README.md's plan for mission 2 and the cursor at 1:30:10, the widest view at 80
+   by 24 has just one of the three burns. Moving the cursor back widens it.
+2. **Should a refusal hide the warning about fuel?** In mission 1, plan 1:00 →5, and tap by hand until
+   two units are left. It warns that "the last 3 won't fire". One more → in the planner replaces that
+   with "Refused: no fuel for another pulse, with 2 left and 5 planned", which gives only the counts.
+
+### What I tried
+All of it was in the built program, on a terminal.
+- 600 random plans over all six missions, at sizes from 76 by 22 to 200 by 60, against a separate
+  numerical model. Every nearest pass, time of loss, thing hit and time of a touch agreed. The panel and
+  the closing screen were never cut off, and neither end of the zoom made it panic.
+- The clock against a real one, for a minute each at ×1, ×20 and ×200. It kept time. Shorter runs with a
+  key held, and at 500 by 150, kept close to it.
+- A flight of 600 hours. A key then took 10 ms, the closing screen 0.15 s, and memory was under 70 MB
+  whenever I looked. The clock still ran at ×200.
+- About 50 more keys, in flight and in the planner: Alt with Space, Backspace and non-ASCII letters, the
+  keypad, function keys, and rxvt's and the Linux console's sequences. None misfired or ate the next key.
+- SIGTERM, SIGHUP, SIGINT, SIGQUIT and Ctrl-C in flight, which all put the terminal back. Also a closed
+  terminal, no terminal, one that reports no size, other values of TERM, NO_COLOR and a bad argument.
+- Each briefing at 76 by 22, the menu's keys, a better win after a worse one, and a win followed by r.
