@@ -2,6 +2,7 @@
 import sockets { FakeSignals }
 import system { FakeEnv, FakeLog, FakeStdin, FakeStdout }
 import unix { FakeTerminal }
+import extra/tui
 
 with Env = FakeEnv.new(),
   Log = FakeLog.new(),
@@ -27,6 +28,39 @@ test "Esc gives a mission up, but a key that's pressed with Alt doesn't" {
   Stdin.after(3s, "\x03")
   expect main() == 130
   expect Stdout.out.contains("PAUSED") and Stdout.out.contains("CALLED OFF") == (key == "")
+}
+
+// Runs the game until Ctrl-C comes, and returns what was then on the screen. Any run of spaces
+// counts as one.
+fn screen_at(time: Duration) -> Text {
+  run_as_written()
+  Stdin.after(time, "\x03")
+  expect main() == 130
+
+  (drawn, _) = Stdout.out.cut_bytes("\x1b[?1049l")  // That puts the shell's screen back.
+  var terminal = tui.Pane.new(80, 24, 0)
+  _ = terminal.push(drawn)
+  terminal.frame(0).text().words().list().join(" ")
+}
+
+const esc = "\x1b"
+const alt_esc = "\x1b\x1b"
+
+test "a flight goes on after Alt-Esc, one Esc or two" {
+  (first, second) = each((alt_esc, ""), (esc, ""), (esc, esc))
+  Stdin.after(1s, "\r" + "\x1b[C".repeat(9) + " ")
+  Stdin.after(2s, first)
+  if not second.is_empty() { Stdin.after(2100ms, second) }
+  screen = screen_at(4025ms)
+  expect screen.contains("The last stretch 1:00 ×20") and screen.contains("71 of 80")
+}
+
+test "Alt-Esc, or an Esc that's held, closes the planner and keeps the plan" {
+  (key, presses) = each((esc, 60), (alt_esc, 1))
+  Stdin.after(1s, "\rp>\x1b[C")
+  for press in 0..presses { Stdin.after(2s + 1s * press / 30, key) }
+  screen = screen_at(5s)
+  expect screen.contains("PAUSED 0:00") and screen.contains("1 planned, next at 1:00 →1")
 }
 
 test "Ctrl-C isn't a success" {
