@@ -3,6 +3,7 @@ import extra/term_ui as ui
 import ./app { App }
 import ./cockpit
 import ./debrief
+import ./flight { Flight }
 import ./menu
 
 // The least that shows every instrument. On a smaller terminal a flight waits, since nobody should
@@ -12,6 +13,9 @@ const least_rows = 22
 
 // This runs again after every key or timer, so it changes the state only inside a handler.
 pub fn show(edit app: App) {
+  // On any screen, only q gives up.
+  claim before Flight.call_off(_) { ui.is_pressed(:char('q')) returned true }
+
   ui.with_size((columns, rows) => {
     if columns < least_columns or rows < least_rows { ask_for_room() } else { screen(edit app) }
   })

@@ -1,7 +1,6 @@
 // A Session runs the view with no terminal.
 import extra/term_ui as ui
 import extra/tui { Frame }
-import ./flight { Flight }
 import ./forecast { Forecast }
 import ./instruments
 import ./map
@@ -15,6 +14,7 @@ const up = "\x1b[A"
 const down = "\x1b[B"
 const right = "\x1b[C"
 const left = "\x1b[D"
+const esc = "\x1b"
 
 type Game { app: App, session: ui.Session }
 
@@ -957,6 +957,26 @@ test "no keys break the planner" (mission: u8, choices: [u8]) {
   }
 
   expect game.shows(" planned") or game.shows("Fuel spent") or game.shows("Choose a mission")
+}
+
+test "whatever keys came before, Esc closes the planner and changes nothing else" (
+  mission: u8,
+  choices: [u8],
+) {
+  var game = Game.planning(mission % missions.all.size + 1, [(1, :ahead, 9), (300, :down, 4)])
+  for choice in choices.first_items(12) {
+    events = game.session.active_events()
+    game.session.send_event(events[choice % events.size])
+    game.wait(50ms)
+    if game.flight().ending is not none { return }
+  }
+
+  var expected = copy (game.app.attempt else panic("it isn't flying"))
+  expected.close_planner()
+  for _ in 0..3 {
+    game.press(esc)
+    expect game.app.attempt == expected
+  }
 }
 
 test "Enter skips to the cursor, and the flight goes on to the same closing screen" {
