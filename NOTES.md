@@ -23,6 +23,7 @@
     clock speed.
 11. A skip never fires or changes the burn at the cursor, or a later one.
 12. Skipped time is flight time. The closing screen's plot, charts and figures cover it like any other.
+13. Esc never ends a flight, or changes its plan.
 
 ## Other rules
 - The flight is in the plane of a 92-minute orbit. The craft collides as a disc of radius 2 m.
@@ -71,8 +72,8 @@
 - On the closing screen, q quits and Esc goes back to the missions. Unless the player gave up, both do
   nothing for the first half second, since they may have been meant for the flight. So does Enter, if
   it was a skip that ended the flight.
-- A key that's pressed with Alt does nothing. A terminal sends that as Esc and the key, so nor does an
-  Esc that another key follows within 50 ms.
+- Any key but Esc does nothing if it's pressed with Alt. A terminal sends that as Esc and the key, so
+  nor does an Esc that such a key follows within 50 ms.
 - A flight waits while the terminal is too small.
 - Every mission is open from the start. A win within par earns a star, and the least fuel for each
   mission is remembered until the program ends.

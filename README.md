@@ -17,7 +17,10 @@ It needs a terminal of at least 76 by 22, with a font that has Braille character
 | Space | Start or pause the clock. You can fire while it's paused, and watch the forecast move. |
 | -, + | Slow the clock or speed it up, from real time to 200 times that. |
 | z, x | Zoom in or out. |
-| q, Esc | Give up, and see the plot. Ctrl-C quits at once. |
+| q | Give up, and see the plot. Ctrl-C quits at once. |
+
+Esc never gives up. It closes the planner or leaves the closing screen, and does nothing else. Alt-Esc
+may count as Esc, since a terminal sends it as two presses of Esc.
 
 For a first docking, press Enter, → nine times, ↓ four times, and Space.
 
@@ -58,10 +61,10 @@ To win the second mission on five units, choose "The long way", and then:
 6. Press `>` 14 times and Enter to skip to 1:30:10. Press Space, and watch the craft dock.
 
 ## What's proved
-The proofs are about the game's own numbers. They don't cover the keys or the screen, and they don't
-rule out a panic. They also take the game's word for what the craft is touching. That it's right about
-that, and misses no brief touch in the middle of a second, is only tested. So the rule that you can't
-fly through anything is tested, and not proved.
+The proofs are about the game's own numbers. They don't cover the screen, nor the keys except as listed
+below, and they don't rule out a panic. They also take the game's word for what the craft is touching.
+That it's right about that, and misses no brief touch in the middle of a second, is only tested. So the
+rule that you can't fly through anything is tested, and not proved.
 
 **How a flight ends**
 - The craft flies a second at a time. It either ends that second clear of everything, or stops within
@@ -111,6 +114,9 @@ fly through anything is tested, and not proved.
 - The speed is the one that you chose, but at most ×50 for a tick that starts within 30 m of the port,
   and ×10 within 5 m. Slowing down gives the next speed below the one in force, down to real time.
 - Only a docking sets a record. It's for the mission that's selected, and the least fuel is kept.
+
+**The keys**
+- No key but q gives up. That Esc changes nothing else of a flight or its plan is only tested.
 
 ## What's only tested
 - The geometry under those rules: what counts as touching, which is compared with an exact model,

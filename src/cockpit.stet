@@ -103,7 +103,6 @@ fn handle_flying(edit attempt: Attempt) {
   }
 
   if ui.is_pressed(:char('p')) { attempt.open_planner() }
-  if ui.is_pressed(:escape) { attempt.give_up() }
 }
 
 fn handle_planning(edit attempt: Attempt) {

@@ -12,7 +12,7 @@ import ./palette
 import ./units
 import ./widgets
 
-// In flight, q and Esc give up. They wait this long after an ending that the player didn't ask for.
+// q and Esc wait this long after an ending that the player didn't ask for.
 const reaction_time = 500ms
 
 pub fn show(flight: Flight, ending: Ending) {

@@ -11,6 +11,9 @@ with Env = FakeEnv.new(),
   Stdout, Console = FakeStdout.new(),
   Terminal = FakeTerminal.new()
 
+const esc = "\x1b"
+const alt_esc = "\x1b\x1b"
+
 test "q quits, and the terminal is put back" {
   // If the q were lost, the program would rightly keep running.
   run_as_written()
@@ -20,14 +23,14 @@ test "q quits, and the terminal is put back" {
 }
 
 // A terminal sends Alt and a key as Esc and that key. Some send Alt-← as Alt-b.
-test "Esc gives a mission up, but a key that's pressed with Alt doesn't" {
+test "q gives a mission up, but neither Esc nor a key that's pressed with Alt does" {
   run_as_written()
-  key = each("", "a", "d", "b", "q", " ", "\x1b[D")
+  key = each("q", esc, "{esc}a", "{esc}d", "{esc}b", "{esc}q", "{esc} ", "{esc}\x1b[D")
   Stdin.after(1s, "\r")
-  Stdin.after(2s, "\x1b{key}")
+  Stdin.after(2s, key)
   Stdin.after(3s, "\x03")
   expect main() == 130
-  expect Stdout.out.contains("PAUSED") and Stdout.out.contains("CALLED OFF") == (key == "")
+  expect Stdout.out.contains("PAUSED") and Stdout.out.contains("CALLED OFF") == (key == "q")
 }
 
 // Runs the game until Ctrl-C comes, and returns what was then on the screen. Any run of spaces
@@ -42,9 +45,6 @@ fn screen_at(time: Duration) -> Text {
   _ = terminal.push(drawn)
   terminal.frame(0).text().words().list().join(" ")
 }
-
-const esc = "\x1b"
-const alt_esc = "\x1b\x1b"
 
 test "a flight goes on after Alt-Esc, one Esc or two" {
   (first, second) = each((alt_esc, ""), (esc, ""), (esc, esc))

@@ -1,6 +1,6 @@
 // A Session runs the view with no terminal.
 import extra/term_ui as ui
-import extra/tui { Frame }
+import extra/tui { Event, Frame }
 import ./forecast { Forecast }
 import ./instruments
 import ./map
@@ -487,7 +487,7 @@ test "no key that was meant for the flight changes the screen that interrupts it
   game.press(
     each(right.repeat(9) + down.repeat(4), right.repeat(60), right.repeat(12), up.repeat(80))
   )
-  flight_keys = game.session.active_events()
+  flight_keys = game.session.active_events() + [Event.key(:escape, :plain)]
   game.coast_to_last_tick()
   plot = game.frame().text()
   for _ in 0..10 {
@@ -519,10 +519,10 @@ test "half a second after an ending, q is offered and works, and so does Esc" {
   expect game.session.has_quit() == (key == "q")
 }
 
-test "Esc gives up and then leaves the plot, and q gives up and then quits" {
+test "q gives up, and then Esc leaves the plot or q quits" {
   var game = Game.flying()
-  for screen in ["CALLED OFF", "Choose a mission"] {
-    game.session.send_keys("\x1b")
+  for (key, screen) in [("q", "CALLED OFF"), (esc, "Choose a mission")] {
+    game.press(key)
     expect game.shows(screen)
   }
 
