@@ -1173,3 +1173,45 @@ test "Enter leaves the closing screen at once, unless a skip ended the flight" {
   game.press("\r")
   expect game.shows("Choose a mission")
 }
+
+// Presses a key after this long, and expects the closing screen to stay up with this verdict.
+fn Game.expect_ignored(edit self, key: Str, after: Duration, verdict: Str) {
+  @session.advance(after)
+  _ = @frame()
+  @press(key)
+  expect @shows("Your approach") and @shows(verdict) and not @session.has_quit()
+}
+
+test "an Enter that's held after it skips to a docking leaves the plot up" {
+  var game = Game.flying()
+  game.press("{right.repeat(9)}{down.repeat(4)}p>>>>>>>\r")
+  game.expect_ignored("\r", 700ms, "DOCKED")
+  for _ in 0..90 { game.expect_ignored("\r", 1s / 30, "Flight time 5:54") }
+
+  game.wait(500ms)
+  game.press("\r")
+  game.expect_shown(["Choose a mission", "The last stretch 13 ★ 13"])
+}
+
+test "a q that's held after it gives up leaves the plot up" {
+  var game = Game.flying()
+  game.press("q")
+  game.expect_ignored("q", 400ms, "CALLED OFF")
+  for _ in 0..36 { game.expect_ignored("q", 1s / 12, "CALLED OFF") }
+
+  game.wait(500ms)
+  game.press("q")
+  expect game.session.has_quit()
+}
+
+test "Enter, Esc and q do nothing half a second after a docking, and Esc works a second later" {
+  var game = Game.flying()
+  game.press(right.repeat(9) + down.repeat(4))
+  game.coast_to_last_tick()
+  game.wait(500ms)
+  for key in ["\r", esc, "q"] { game.expect_ignored(key, 0s, "DOCKED") }
+
+  game.wait(1s)
+  game.press(esc)
+  expect game.shows("Choose a mission")
+}
