@@ -1215,3 +1215,71 @@ test "Enter, Esc and q do nothing half a second after a docking, and Esc works a
   game.press(esc)
   expect game.shows("Choose a mission")
 }
+
+// Each way to end the first mission, as the keys before the last, the last key and the verdict.
+const endings: List<(Text, Text, Text)> = [
+  ("", "q", "CALLED OFF"),
+  ("p", "q", "CALLED OFF"),
+  ("{right.repeat(9)}{down.repeat(4)}p>>>>>>>", "\r", "DOCKED"),
+  ("{right.repeat(60)}p>", "\r", "BOUNCED OFF"),
+  ("{right.repeat(12)}p>>>>>>>", "\r", "COLLISION"),
+  ("{up.repeat(80)}p{">".repeat(30)}", "\r", "LOST"),
+  ("{right.repeat(60)}p{".".repeat(57)}\r", " ", "BOUNCED OFF"),
+]
+
+// Stops at the very moment at which the closing screen comes up.
+fn Game.ended_by(keys: Str) -> Game {
+  var game = Game.flying()
+  game.press(keys)
+  while game.flight().ending is none { game.wait(50ms) }
+  game
+}
+
+// In milliseconds.
+type FirstRepeat = Int where 0 <= it <= 1000
+type NextRepeat = Int where 0 <= it <= 100
+
+test "however a mission ends, holding the key that ended it leaves the closing screen up" (
+  way: u8,
+  first: FirstRepeat,
+  later: [NextRepeat],
+) {
+  (earlier_keys, key, verdict) = endings[way % endings.size]
+  var game = Game.ended_by(earlier_keys + key)
+  game.expect_ignored(key, 1ms * first, verdict)
+  for gap in later.first_items(10) + List.filled(11, 100) {
+    game.expect_ignored(key, 1ms * gap, verdict)
+  }
+}
+
+// In twentieths of a second, so that presses often fall just on a limit.
+type Gap = Int where 0 <= it <= 6
+
+test "Enter, Esc and q work exactly after the first second and a fifth of a second's rest" (
+  way: u8,
+  start: Gap,
+  presses: [(u8, Gap)],
+) {
+  (earlier_keys, last_key, verdict) = endings[way % endings.size]
+  var game = Game.ended_by(earlier_keys + last_key)
+  var now = 150ms * start, earlier = List<(Str, Duration)>()
+  game.session.advance(now)
+  for (choice, gap) in presses.first_items(20) {
+    key = ["\r", esc, "q"][choice % 3]
+    now += 50ms * gap
+    if now > 1s and earlier.all(((other, time)) => other != key or now - time > 200ms) {
+      game.wait(50ms * gap)
+      game.press(key)
+      expect game.session.has_quit() == (key == "q")
+      expect game.shows(if key == "q" { verdict } else { "Choose a mission" })
+      return
+    }
+
+    game.expect_ignored(key, 50ms * gap, verdict)
+    earlier.push((key, now))
+  }
+
+  // The r key never has to wait.
+  game.press("r")
+  expect game.shows("PAUSED 0:00")
+}
