@@ -24,6 +24,8 @@
 11. A skip never fires or changes the burn at the cursor, or a later one.
 12. Skipped time is flight time. The closing screen's plot, charts and figures cover it like any other.
 13. Esc never ends a flight, or changes its plan.
+14. However a mission ends, holding the key that ended it leaves the closing screen up, if that key
+    starts repeating within a second, and repeats ten times a second or more.
 
 ## Other rules
 - The flight is in the plane of a 92-minute orbit. The craft collides as a disc of radius 2 m.
@@ -69,11 +71,10 @@
   port, and 10 times within 5 m. The distance is looked at twenty times in a real second.
 - The - key chooses the next speed below the one that's shown, even if the port is holding that down.
   The + key raises the chosen speed, which shows only once the craft is far enough away.
-- On the closing screen, q quits and Esc goes back to the missions. Unless the player gave up, both do
-  nothing for the first half second, since they may have been meant for the flight. So does Enter, if
-  it was a skip that ended the flight.
+- The closing screen lists Enter and q only once its first second is over. A press at exactly a second,
+  or exactly a fifth of a second after the last, still does nothing.
 - Any key but Esc does nothing if it's pressed with Alt. A terminal sends that as Esc and the key, so
   nor does an Esc that such a key follows within 50 ms.
-- A flight waits while the terminal is too small.
+- A flight waits while the terminal is too small, and q then quits at once, on any screen.
 - Every mission is open from the start. A win within par earns a star, and the least fuel for each
   mission is remembered until the program ends.

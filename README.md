@@ -24,6 +24,12 @@ may count as Esc, since a terminal sends it as two presses of Esc.
 
 For a first docking, press Enter, → nine times, ↓ four times, and Space.
 
+On the closing screen, Enter or Esc goes back to the missions, q quits and r tries again. So that a key
+that's still down can't dismiss the plot, Enter, Esc and q do nothing in that screen's first second, nor
+within a fifth of a second after an earlier press of the same key, even one that did nothing. A terminal
+doesn't say when a key is let go, so that covers a held key only if it starts repeating within a second,
+and then repeats at least every fifth of a second. The r key and Ctrl-C work at once.
+
 A flight ends at the first instant at which the craft touches anything, and is judged as it is then.
 A graze that's less than 1 mm deep may count as a touch or as a miss, and the forecast always agrees
 with the flight on which. A craft that stays 1 mm clear or more always flies on.
@@ -140,7 +146,7 @@ rule that you can't fly through anything is tested, and not proved.
   verdict follows from the numbers shown, that the forecast's words come true, and that its dots and
   the plot of the approach cover the path that's flown and nothing else. They also press each of the
   flight's keys just after a mission ends, and each of the planner's just after a skip ends one, to
-  see that the plot stays.
+  see that the plot stays. They hold the key that ended it too, at random rates.
 
 ## What's checked at run time
 Indexes, overflow and a few conditions on values, such as that a mission's craft starts at age 0, are
@@ -148,5 +154,5 @@ checked as the game runs, wherever the compiler hasn't shown them to be safe.
 
 ## The code
 In src/, `orbit`, `station`, `docking`, `missions`, `contact`, `plan`, `flight` and `forecast` have the
-rules, and `pace`, `planner` and `app` the rest of the state. `view` chooses among the three screens,
-which are `menu`, `cockpit` and `debrief`. The other modules draw for them.
+rules, and `pace`, `planner`, `key_guard` and `app` the rest of the state. `view` chooses among the three
+screens, which are `menu`, `cockpit` and `debrief`. The other modules draw for them.

@@ -2,6 +2,7 @@
 import ./camera { Zoom }
 import ./flight { Flight }
 import ./forecast { Forecast }
+import ./key_guard { KeyGuard }
 import ./missions
 import ./orbit { Thruster }
 import ./pace { Pace }
@@ -17,7 +18,7 @@ pub type Attempt {
   pub readonly zoom: Zoom = 0,
   pub readonly planner: Planner? = none,  // none while it's closed
   puff_left: Duration = 0s,
-  pub is_ending_known: Bool = false,  // whether the player gave up, or has had time to see the end
+  pub key_guard: KeyGuard? = none,  // none until the closing screen is up
 }
 
 pub fn Attempt.fire(edit self, thruster: Thruster) {
@@ -79,7 +80,6 @@ pub fn Attempt.give_up(edit self) {
   claim @flight.is_after_giving_up(old @flight)
 
   @flight.call_off()
-  @is_ending_known = true
 }
 
 pub fn Attempt.zoom_by(edit self, steps: Int) {

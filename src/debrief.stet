@@ -1,19 +1,17 @@
 // The screen at the end of a mission: a plot of the approach, the fuel spent and the speed at
-// contact. A late tap of a key that was meant for the flight can't dismiss it.
+// contact. A key that was meant for the flight, or that's still down, can't dismiss it.
 import extra/term_ui as ui
-import extra/tui { Run }
+import extra/tui { Key, Run }
 import ./app { App }
 import ./chart
 import ./flight { Flight, Speed }
 import ./instruments { figure }
+import ./key_guard { KeyGuard }
 import ./map
 import ./missions { Ending, radar_range }
 import ./palette
 import ./units
 import ./widgets
-
-// q and Esc wait this long after an ending that the player didn't ask for.
-const reaction_time = 500ms
 
 pub fn show(flight: Flight, ending: Ending) {
   widgets.title_bar(flight.mission.title, "Your approach")
@@ -37,21 +35,31 @@ pub fn show(flight: Flight, ending: Ending) {
 // Lists the keys that work now, and handles them.
 pub fn offer_keys(edit app: App) {
   edit attempt = app.attempt else panic("a closing screen is that of an attempt")
-  if ui.after("reaction", reaction_time) { attempt.is_ending_known = true }
 
-  // In the planner, Enter skips. So if that was open at the end, Enter has to wait too.
-  takes_enter = attempt.is_ending_known or attempt.planner is none
-  var keys: List<(Str, Str)> = [("r", "try again")]
-  if takes_enter { keys.insert(0, ("enter", "missions")) }
-  if attempt.is_ending_known {
-    keys.push(("q", "quit"))
-    if ui.is_pressed(:char('q')) { ui.quit() }
-    if ui.is_pressed(:escape) { app.leave_attempt() }
+  // No handler tells of this screen's first pass, so the guard is set up outside one, just once.
+  guard = attempt.key_guard else KeyGuard.new(ui.elapsed())
+  attempt.key_guard = guard
+  if guard.wait_left(ui.elapsed()) is some(left) {
+    _ = ui.after("list every key", left + 1ms)
+    widgets.key_line([("r", "try again")])
+  } else {
+    widgets.key_line([("enter", "missions"), ("r", "try again"), ("q", "quit")])
   }
 
-  if takes_enter and ui.is_pressed(:enter) { app.leave_attempt() }
+  if is_pressed_anew(edit app, :char('q')) { ui.quit() }
+  if is_pressed_anew(edit app, :enter) or is_pressed_anew(edit app, :escape) { app.leave_attempt() }
   if ui.is_pressed(:char('r')) { app.launch() }
-  widgets.key_line(keys)
+}
+
+// While this screen is hidden, a key that's held still has to be known for one when it comes back.
+pub fn watch_keys(edit app: App) {
+  for key in [Key.enter, :escape] { _ = is_pressed_anew(edit app, key) }
+}
+
+fn is_pressed_anew(edit app: App, key: Key) -> Bool {
+  edit attempt = app.attempt else return false
+  edit guard = attempt.key_guard else return false
+  ui.is_pressed(key) and guard.press(key, ui.elapsed())
 }
 
 fn report(flight: Flight, ending: Ending) {

@@ -63,6 +63,14 @@ test "Alt-Esc, or an Esc that's held, closes the planner and keeps the plan" {
   expect screen.contains("PAUSED 0:00") and screen.contains("1 planned, next at 1:00 →1")
 }
 
+// The screen is drawn again by a timer, since no key comes.
+test "Ctrl-C works at once on the closing screen, which lists its other keys after a second" {
+  Stdin.after(1s, "\rq")
+  time = each(1100ms, 2100ms)
+  screen = screen_at(time)
+  expect screen.contains("CALLED OFF") and screen.contains("q quit") == (time > 2s)
+}
+
 test "Ctrl-C isn't a success" {
   run_as_written()
   Stdin.after(1s, "\x03")

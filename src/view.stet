@@ -17,7 +17,11 @@ pub fn show(edit app: App) {
   claim before Flight.call_off(_) { ui.is_pressed(:char('q')) returned true }
 
   ui.with_size((columns, rows) => {
-    if columns < least_columns or rows < least_rows { ask_for_room() } else { screen(edit app) }
+    if columns < least_columns or rows < least_rows {
+      ask_for_room(edit app)
+    } else {
+      screen(edit app)
+    }
   })
 }
 
@@ -28,7 +32,8 @@ fn screen(edit app: App) {
   debrief.offer_keys(edit app)
 }
 
-fn ask_for_room() {
+fn ask_for_room(edit app: App) {
   ui.text("Make the terminal at least {least_columns} by {least_rows} to play, or press q to quit.")
   if ui.is_pressed(:char('q')) { ui.quit() }
+  debrief.watch_keys(edit app)
 }

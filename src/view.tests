@@ -58,6 +58,12 @@ fn Game.coast_to_end(edit self) {
   while not @shows("Your approach") { @wait(500ms) }
 }
 
+// Waits out the closing screen's first second, and then presses a key.
+fn Game.leave_plot(edit self, key: Str = "\r") {
+  @wait(1050ms)
+  @press(key)
+}
+
 fn Game.flight(self) -> Flight { @app.attempt?.flight else panic("it isn't flying") }
 
 table key_of(thruster: Thruster) -> Str {
@@ -490,7 +496,7 @@ test "no key that was meant for the flight changes the screen that interrupts it
   flight_keys = game.session.active_events() + [Event.key(:escape, :plain)]
   game.coast_to_last_tick()
   plot = game.frame().text()
-  for _ in 0..10 {
+  for _ in 0..20 {
     for key in flight_keys {
       game.session.send_event(key)
       expect game.frame().text() == plot and not game.session.has_quit()
@@ -500,20 +506,22 @@ test "no key that was meant for the flight changes the screen that interrupts it
   }
 }
 
-test "half a second after an ending, q is offered and works, and so does Esc" {
+test "a second after an ending, Enter and q are offered and work, and so does Esc" {
   var game = Game.flying()
 
   // The second attempt has to wait as long as the first.
   for keys in ["", "r"] {
     game.press(keys + right.repeat(60))
     game.coast_to_last_tick()
-    game.wait(450ms)
-    expect game.shows("enter missions r try again") and not game.shows("q quit")
+    game.wait(1s)
+    expect game.shows("r try again")
+      and not game.shows("enter missions")
+      and not game.shows("q quit")
     game.wait(50ms)
     expect game.shows("enter missions r try again q quit")
   }
 
-  key = each("q", "\x1b")
+  key = each("q", esc, "\r")
   game.session.send_keys(key)
   expect game.shows(if key == "q" { "BOUNCED OFF" } else { "Choose a mission" })
   expect game.session.has_quit() == (key == "q")
@@ -521,14 +529,14 @@ test "half a second after an ending, q is offered and works, and so does Esc" {
 
 test "q gives up, and then Esc leaves the plot or q quits" {
   var game = Game.flying()
-  for (key, screen) in [("q", "CALLED OFF"), (esc, "Choose a mission")] {
-    game.press(key)
-    expect game.shows(screen)
-  }
+  game.press("q")
+  expect game.shows("CALLED OFF")
+  game.leave_plot(esc)
+  expect game.shows("Choose a mission")
 
   game.press("\rq")
   expect game.shows("CALLED OFF") and not game.session.has_quit()
-  game.press("q")
+  game.leave_plot("q")
   expect game.session.has_quit()
 }
 
@@ -565,7 +573,7 @@ test "every mission can be won through the keys, with a star" {
   expect game.shows("Fuel spent {spent} of {mission.fuel}") and game.shows("Par ★ {mission.par}")
 
   // The last mission has no next one to move on to.
-  game.press("\r")
+  game.leave_plot()
   expect game.shows("{mission.title} {mission.par} ★ {spent}")
   expect game.app.best.size == 1 and game.app.selected == min(index + 1, missions.all.size - 1)
 }
@@ -578,7 +586,7 @@ fn Game.win_first_mission(edit self, wasted_pairs: Int) {
 test "a win moves on to the next mission, and the list keeps the least fuel" {
   var game = Game.flying()
   game.win_first_mission(2)
-  game.press("\r")
+  game.leave_plot()
   expect game.app.selected == 1 and game.shows("The last stretch 13 17")
 
   game.press("{up}\r")
@@ -587,13 +595,14 @@ test "a win moves on to the next mission, and the list keeps the least fuel" {
   game.press("r")
   game.win_first_mission(1)
   expect game.shows("Par 13")
-  game.press("\r")
+  game.leave_plot()
   expect game.shows("The last stretch 13 ★ 13")
 }
 
 test "a failure stays on its mission, and sets no record" {
   var game = Game.flying()
-  game.press("q\r")
+  game.press("q")
+  game.leave_plot()
   expect game.app.selected == 0 and game.shows("The last stretch 13 -")
 }
 
@@ -639,7 +648,7 @@ test "the smallest terminal shows the whole of a top speed that's over 1 m/s" {
 }
 
 type Side = Size where it <= 130
-type Play = key(u8) | wait | resize(Side, Side)
+type Play = key(u8) | wait | linger | resize(Side, Side)
 
 test "no keys or sizes break the game" (mission: u8, plays: List<Play>) {
   var game = Game.new()
@@ -651,6 +660,7 @@ test "no keys or sizes break the game" (mission: u8, plays: List<Play>) {
         game.session.send_event(events[choice % events.size])
       }
       :wait => game.wait(100ms)
+      :linger => game.session.advance(2s)  // long enough to leave a closing screen
       :resize(columns, rows) => game.session.resize((columns, rows))
     }
 
@@ -1139,8 +1149,6 @@ test "a skip to an ending, or past it, stops there and shows the same closing sc
 
   waited.press(keys)
   waited.coast_to_last_tick()
-  game.wait(500ms)
-  waited.wait(500ms)
   expect game.frame().runs() == waited.frame().runs()
 }
 
@@ -1152,7 +1160,7 @@ test "no key that was meant for the planner changes the closing screen that a sk
   game.expect_shown(["DOCKED", "r try again"])
   expect not game.shows("enter missions")
   plot = game.frame().text()
-  for _ in 0..10 {
+  for _ in 0..20 {
     for key in planner_keys {
       game.session.send_event(key)
       expect game.frame().text() == plot and not game.session.has_quit()
@@ -1161,17 +1169,10 @@ test "no key that was meant for the planner changes the closing screen that a sk
     game.wait(50ms)
   }
 
+  game.wait(200ms)
   expect game.shows("enter missions r try again q quit")
   game.press("\r")
   expect game.shows("The last stretch 13 ★ 13")
-}
-
-test "Enter leaves the closing screen at once, unless a skip ended the flight" {
-  var game = Game.planning(1, first_docking(0))
-  game.press(">\r")
-  if each(true, false) { game.press("q") } else { game.coast_to_last_tick() }
-  game.press("\r")
-  expect game.shows("Choose a mission")
 }
 
 // Presses a key after this long, and expects the closing screen to stay up with this verdict.
@@ -1282,4 +1283,33 @@ test "Enter, Esc and q work exactly after the first second and a fifth of a seco
   // The r key never has to wait.
   game.press("r")
   expect game.shows("PAUSED 0:00")
+}
+
+test "r starts again at once after q, and the next ending has a whole second of its own" {
+  var game = Game.flying()
+  game.press("qr")
+  expect game.shows("PAUSED 0:00")
+
+  game.press("q")
+  game.wait(each(900ms, 2s))
+  game.press("rq")
+  game.expect_ignored("q", 1s, "CALLED OFF")
+  game.leave_plot("q")
+  expect game.session.has_quit()
+}
+
+test "a key that's held while the terminal is too small is still held when the plot comes back" {
+  key = each("\r", esc)
+  var game = Game.ended_by("q")
+  game.session.resize((40, 10))
+  for _ in 0..20 {
+    game.wait(100ms)
+    game.press(key)
+  }
+
+  game.session.resize((80, 24))
+  game.expect_ignored(key, 100ms, "CALLED OFF")
+  game.session.resize((40, 10))
+  game.press("q")
+  expect game.session.has_quit()
 }
