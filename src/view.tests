@@ -1253,6 +1253,20 @@ test "however a mission ends, holding the key that ended it leaves the closing s
   }
 }
 
+// The plot of a very long flight is slow to draw. Repeats then pile up, and are read together.
+test "a held key leaves the closing screen up, however late its repeats are read" (
+  way: u8,
+  backlogs: [u8],
+) {
+  (earlier_keys, key, verdict) = endings[way % endings.size]
+  var game = Game.ended_by(earlier_keys + key)
+  for backlog in backlogs.first_items(5) {
+    repeats = 1 + backlog % 15
+    game.session.advance(100ms * repeats)
+    for _ in 0..repeats { game.expect_ignored(key, 0s, verdict) }
+  }
+}
+
 // In twentieths of a second, so that presses often fall just on a limit.
 type Gap = Int where 0 <= it <= 6
 
