@@ -72,7 +72,8 @@
 - The - key chooses the next speed below the one that's shown, even if the port is holding that down.
   The + key raises the chosen speed, which shows only once the craft is far enough away.
 - The closing screen lists Enter and q only once its first second is over. A press at exactly a second,
-  or exactly a fifth of a second after the last, still does nothing.
+  or exactly a fifth of a second after the last, still does nothing. Nor does one that may have come
+  by then, but was read late because the game was busy drawing.
 - Any key but Esc does nothing if it's pressed with Alt. A terminal sends that as Esc and the key, so
   nor does an Esc that such a key follows within 50 ms.
 - A flight waits while the terminal is too small, and q then quits at once, on any screen.

@@ -2,7 +2,7 @@
 // contact. A key that was meant for the flight, or that's still down, can't dismiss it.
 import extra/term_ui as ui
 import extra/tui { Key, Run }
-import ./app { App }
+import ./app { App, Attempt }
 import ./chart
 import ./flight { Flight, Speed }
 import ./instruments { figure }
@@ -35,31 +35,37 @@ pub fn show(flight: Flight, ending: Ending) {
 // Lists the keys that work now, and handles them.
 pub fn offer_keys(edit app: App) {
   edit attempt = app.attempt else panic("a closing screen is that of an attempt")
-
-  // No handler tells of this screen's first pass, so the guard is set up outside one, just once.
-  guard = attempt.key_guard else KeyGuard.new(ui.elapsed())
-  attempt.key_guard = guard
-  if guard.wait_left(ui.elapsed()) is some(left) {
-    _ = ui.after("list every key", left + 1ms)
-    widgets.key_line([("r", "try again")])
-  } else {
+  key = exit_key(edit attempt)
+  if attempt.key_guard?.is_reaction_over() == true {
     widgets.key_line([("enter", "missions"), ("r", "try again"), ("q", "quit")])
+  } else {
+    widgets.key_line([("r", "try again")])
   }
 
-  if is_pressed_anew(edit app, :char('q')) { ui.quit() }
-  if is_pressed_anew(edit app, :enter) or is_pressed_anew(edit app, :escape) { app.leave_attempt() }
+  if key is some(:char('q')) { ui.quit() }
+  if key is some(:enter | :escape) { app.leave_attempt() }
   if ui.is_pressed(:char('r')) { app.launch() }
 }
 
 // While this screen is hidden, a key that's held still has to be known for one when it comes back.
 pub fn watch_keys(edit app: App) {
-  for key in [Key.enter, :escape] { _ = is_pressed_anew(edit app, key) }
+  edit attempt = app.attempt else return
+  if attempt.flight.ending is not none { _ = exit_key(edit attempt) }
 }
 
-fn is_pressed_anew(edit app: App, key: Key) -> Bool {
-  edit attempt = app.attempt else return false
-  edit guard = attempt.key_guard else return false
-  ui.is_pressed(key) and guard.press(key, ui.elapsed())
+// Enter, Esc or q, if it has just been pressed and the guard lets it through. The guard is told the
+// time outside any handler, which is safe because telling it again changes nothing.
+fn exit_key(edit attempt: Attempt) -> Key? {
+  now = ui.elapsed()
+  var guard = attempt.key_guard else KeyGuard.new(now), exit: Key? = none
+  guard.look(now)
+  for key in [Key.enter, :escape, :char('q')] {
+    if ui.is_pressed(key) and guard.press(key) { exit = key }
+  }
+
+  if guard.next_look() is some(time) { _ = ui.after("look at {time}", time - now) }
+  attempt.key_guard = guard
+  exit
 }
 
 fn report(flight: Flight, ending: Ending) {

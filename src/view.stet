@@ -11,7 +11,8 @@ import ./menu
 const least_columns = 76
 const least_rows = 22
 
-// This runs again after every key or timer, so it changes the state only inside a handler.
+// This runs again after every key or timer, so it changes the state only inside a handler, or in
+// a way that can be repeated.
 pub fn show(edit app: App) {
   // On any screen, only q gives up.
   claim before Flight.call_off(_) { ui.is_pressed(:char('q')) returned true }

@@ -462,12 +462,11 @@ test "a craft that touches the port just before it would back away docks" {
 }
 
 test "late taps leave the plot alone, and r starts afresh" {
-  var game = Game.flying()
-  game.press("{up}+ q")
-  ended = game.frame().text()
+  var game = Game.ended_by("{up}+ q"), untouched = Game.ended_by("{up}+ q")
   game.press("{up}{down}{left}{right}ad +-zx")
   game.wait(1s)
-  expect game.frame().text() == ended
+  untouched.wait(1s)
+  expect game.frame().text() == untouched.frame().text()
   game.press("r")
   expect game.shows("FUEL LEFT 80 of 80") and game.shows("PAUSED 0:00 ×20")
 }
@@ -513,7 +512,7 @@ test "a second after an ending, Enter and q are offered and work, and so does Es
   for keys in ["", "r"] {
     game.press(keys + right.repeat(60))
     game.coast_to_last_tick()
-    game.wait(1s)
+    game.wait(950ms)
     expect game.shows("r try again")
       and not game.shows("enter missions")
       and not game.shows("q quit")
@@ -522,6 +521,7 @@ test "a second after an ending, Enter and q are offered and work, and so does Es
   }
 
   key = each("q", esc, "\r")
+  game.wait(50ms)
   game.session.send_keys(key)
   expect game.shows(if key == "q" { "BOUNCED OFF" } else { "Choose a mission" })
   expect game.session.has_quit() == (key == "q")
@@ -660,7 +660,7 @@ test "no keys or sizes break the game" (mission: u8, plays: List<Play>) {
         game.session.send_event(events[choice % events.size])
       }
       :wait => game.wait(100ms)
-      :linger => game.session.advance(2s)  // long enough to leave a closing screen
+      :linger => game.session.advance(2s)  // past a closing screen's first second
       :resize(columns, rows) => game.session.resize((columns, rows))
     }
 
@@ -1278,19 +1278,19 @@ test "Enter, Esc and q work exactly after the first second and a fifth of a seco
   (earlier_keys, last_key, verdict) = endings[way % endings.size]
   var game = Game.ended_by(earlier_keys + last_key)
   var now = 150ms * start, earlier = List<(Str, Duration)>()
-  game.session.advance(now)
+  game.wait(now)
   for (choice, gap) in presses.first_items(20) {
     key = ["\r", esc, "q"][choice % 3]
+    game.wait(50ms * gap)
     now += 50ms * gap
     if now > 1s and earlier.all(((other, time)) => other != key or now - time > 200ms) {
-      game.wait(50ms * gap)
       game.press(key)
       expect game.session.has_quit() == (key == "q")
       expect game.shows(if key == "q" { verdict } else { "Choose a mission" })
       return
     }
 
-    game.expect_ignored(key, 50ms * gap, verdict)
+    game.expect_ignored(key, 0s, verdict)
     earlier.push((key, now))
   }
 
