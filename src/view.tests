@@ -798,6 +798,27 @@ test "taps that leave the plan short of fuel bring a warning, and its last pulse
     == List.filled(9, Thruster.ahead) + List.filled(3, Thruster.down)
 }
 
+// On the smallest terminal, with → planned for 1:00, and then pairs of taps by hand.
+fn Game.spending(planned: Int, pairs: Int) -> Game {
+  var game = Game.planning(1, [(60, :ahead, planned)])
+  game.session.resize((least_columns, least_rows))
+  game.press("p" + "ad".repeat(pairs))
+  game
+}
+
+test "a refusal leaves the warning about fuel, and both fit the smallest terminal" {
+  (planned, pairs, texts) = each(
+    (5, 39, ["Refused", "the last 3 won't fire"]),
+    (80, 40, ["Refused", "the last 80 won't fire"]),
+    (80, 20, ["Refused", "40 left for 80 planned, so the last 40 won't fire."]),
+    (80, 0, ["Refused", "Refused: no fuel for another pulse, with 80 left and 80 planned."]),
+  )
+  var game = Game.spending(planned, pairs)
+  game.press("p>>{right}")
+  game.expect_shown(texts)
+  expect game.shows(" {planned} planned, cursor at 2:00 (no burn)") and not game.shows("…")
+}
+
 test "the cursor and the burns stay within three hours of now" {
   var game = Game.planning(1, [])
   game.press(",")
