@@ -798,14 +798,6 @@ test "taps that leave the plan short of fuel bring a warning, and its last pulse
     == List.filled(9, Thruster.ahead) + List.filled(3, Thruster.down)
 }
 
-// On the smallest terminal, with → planned for 1:00, and then pairs of taps by hand.
-fn Game.spending(planned: Int, pairs: Int) -> Game {
-  var game = Game.planning(1, [(60, :ahead, planned)])
-  game.session.resize((least_columns, least_rows))
-  game.press("p" + "ad".repeat(pairs))
-  game
-}
-
 test "a refusal leaves the warning about fuel, and both fit the smallest terminal" {
   (planned, pairs, texts) = each(
     (5, 39, ["Refused", "the last 3 won't fire"]),
@@ -813,10 +805,39 @@ test "a refusal leaves the warning about fuel, and both fit the smallest termina
     (80, 20, ["Refused", "40 left for 80 planned, so the last 40 won't fire."]),
     (80, 0, ["Refused", "Refused: no fuel for another pulse, with 80 left and 80 planned."]),
   )
-  var game = Game.spending(planned, pairs)
-  game.press("p>>{right}")
+  var game = Game.planning(1, [(60, :ahead, planned)])
+  game.session.resize((least_columns, least_rows))
+  game.press("p{"ad".repeat(pairs)}p>>{right}")
   game.expect_shown(texts)
   expect game.shows(" {planned} planned, cursor at 2:00 (no burn)") and not game.shows("…")
+}
+
+type Pulses = Int where 0 <= it <= 80
+
+test "whatever keys are pressed, the warning shows in full just while the plan is short" (
+  planned: Pulses,
+  spent: Pulses,
+  choices: [u8],
+) {
+  var game = Game.new((least_columns, least_rows))
+  game.press("\r")
+
+  // Nothing is drawn between these pulses, since a frame for each would make the test slow.
+  edit attempt = game.app.attempt else panic("it isn't flying")
+  attempt.open_planner()
+  attempt.plan(:move(60))
+  for _ in 0..planned { attempt.plan(:tap(:ahead)) }
+  for _ in 0..spent { attempt.fire(:turn_left) }
+
+  keys = [right, left, up, "a", "p", ".", "]", "\t", "\r", backspace, " "]
+  for choice in choices.first_items(8) {
+    game.press(keys[choice % keys.size])
+    screen = game.frame().text()
+    short = game.flight().plan.pulses() - game.flight().fuel
+    expect screen.contains("won't fire") == (short > 0)
+    expect short <= 0 or screen.contains("the last {short} won't fire.")
+    expect screen.contains("Refused") == (game.app.attempt?.planner?.has_refused == true)
+  }
 }
 
 test "the cursor and the burns stay within three hours of now" {
