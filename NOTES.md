@@ -58,6 +58,7 @@
 - A pulse can be planned only while fewer are planned than there's fuel left. Burns that the flight
   won't reach count too. The reason for a refusal shows until the next key that plans, skips or moves
   the cursor. Taps by hand can leave the plan short of fuel, and a warning shows for as long as it is.
+  A refusal then reads "Refused.", with that warning as its reason.
 - The cursor ranges from the present second to three hours later, and a move past either end stops
   there. A slide may jump over a burn. It does nothing, and the cursor stays, if there's no burn at the
   cursor, or it would land on another or outside that range.

@@ -159,10 +159,14 @@ fn burn_text(flight: Flight, second: Int) -> Text {
 
 fn advice(attempt: Attempt) -> Text {
   (fuel, planned) = (attempt.flight.fuel, attempt.flight.plan.pulses())
-  if attempt.planner is some(planner) and planner.has_refused {
+  has_refused = attempt.planner is some(planner) and planner.has_refused
+  if planned > fuel {
+    // The warning is also the reason for a refusal. Together they just fit the smallest terminal.
+    warning =
+      "Too little fuel: {fuel} left for {planned} planned, so the last {planned - fuel} won't fire."
+    if has_refused { "Refused. {warning}" } else { warning }
+  } else if has_refused {
     "Refused: no fuel for another pulse, with {fuel} left and {planned} planned."
-  } else if planned > fuel {
-    "Too little fuel: {fuel} left for {planned} planned, so the last {planned - fuel} won't fire."
   } else if fuel == 0 {
     "The tank is empty, so the forecast is where you're going."
   } else if attempt.planner is not none {

@@ -789,9 +789,9 @@ test "taps that leave the plan short of fuel bring a warning, and its last pulse
   game.expect_shown([warning, "next at 1:00 →9 ↓4", "You hit a solar panel in", "8:27"])
 
   game.press("p\t{right}")
-  game.expect_shown(["Refused: no fuel for another pulse", "13 planned, cursor at 1:00 →9 ↓4"])
+  game.expect_shown(["Refused. {warning}", "13 planned, cursor at 1:00 →9 ↓4"])
   game.press(".")
-  expect game.shows(warning)
+  expect game.shows(warning) and not game.shows("Refused")
   game.coast_to_end()
   game.expect_shown(["COLLISION", "Flight time 8:27", "Fuel spent 80 of 80"])
   expect game.flight().pulses[68..].map(pulse => pulse.thruster)
