@@ -1369,3 +1369,33 @@ test "a key that's held while the terminal is too small is still held when the p
   game.press("q")
   expect game.session.has_quit()
 }
+
+// The map is to the left of the panel, between the title and the count of the plan's pulses.
+fn Game.map_lines(edit self) -> List<Text> {
+  lines = @frame().text().lines().map(line => "{line.cut_text("│").0}")
+  end = lines.find_where(line => line.contains(" planned")) else panic("it isn't flying")
+  copy lines[1..end]
+}
+
+fn Game.marks(edit self) -> Int { @map_lines().sum(line => line.count("◆")) }
+
+test "a burn beside the port keeps its mark at every zoom" {
+  var game = Game.flying()
+  game.session.resize(each((80, 24), (100, 30)))
+  game.press("{right.repeat(9)}{down.repeat(4)}p>>>>>{".".repeat(53)}{right}")
+  expect game.marks() == 1
+  for key in "zzzz[[[[[[".chars {
+    game.press("{key}")
+    expect game.marks() == 1
+  }
+
+  expect game.shows("cursor at 5:47 →1")
+}
+
+test "a burn where the scale is keeps its mark, and the scale stays" {
+  var game = Game.flying(mission: 2)
+  game.press("{left.repeat(3)}p{">".repeat(48)}a" + ">".repeat(each(10, 11)))
+  lines = game.map_lines()
+  expect lines.last_items(4).any(line => line.char_list().first_items(15).has('◆'))
+  expect game.marks() == 1 and lines[lines.size - 2].contains("─┤ 50 m")
+}
