@@ -302,3 +302,110 @@ test "the craft is drawn where it will be at the cursor, and pointing as it will
   camera = Camera.following(flight.craft.position, flight.mission.berth.face, cells, 0)
   expect found == [camera.cell_at(flight.craft.position)]
 }
+
+// From the map on the smallest terminal up.
+type Columns = Size where 45 <= it <= 100
+type Rows = Size where 11 <= it <= 40
+
+// Each cell's character and style, by its column and row.
+fn cells_of(frame: Frame) -> Map<(Int, Int), (Char, Style)> {
+  var found = Map<(Int, Int), (Char, Style)>()
+  for row, runs in frame.runs() {
+    var column = 0
+    for run in runs {
+      for char in run.text.chars {
+        found[(column, row)] = (char, run.style)
+        column += 1
+      }
+    }
+  }
+
+  found
+}
+
+// Draws a forecast that goes from the craft to one cell, has a burn there, and ends in another.
+fn expect_marked(craft: Craft, size: (Size, Size), zoom: Zoom, burn: (Int, Int), end: (Int, Int)) {
+  var flight = flight_from(craft), bare = Frame.new(size), marked = Frame.new(size)
+  camera = Camera.following(craft.position, flight.mission.berth.face, size, zoom)
+  path =
+    [burn, end].map(((column, row)) => Craft { position: camera.place_at(2 * column, 4 * row) })
+  forecast = Forecast { path: [craft] + path, ending: :hit(:panel) }
+  draw_flight(edit bare, flight, forecast, zoom)
+  flight.plan.put(1, Burn { up: 1 })
+  draw_flight(edit marked, flight, forecast, zoom)
+
+  // The mark is the only change, and takes nothing from the craft, the ending or the scale.
+  before = cells_of(bare)
+  changes = cells_of(marked).entry_list().filter(cell => before.get(cell.key) != cell.value)
+  expect changes.map(cell => cell.value.0) == ['◆']
+  mark = changes[0].key
+  expect before.get(mark)?.1 != palette.craft and mark != end
+  (scale, _) = bare.text().lines()[size.1 - 2].cut('m')
+  expect marked.text().lines()[size.1 - 2].starts_with("{scale}m") and scale.contains("┤")
+
+  // It's in the burn's own cell if those are clear of it, and else just far enough to pass them.
+  radius = craft_radius / camera.meters_per_dot
+  from_craft = (path[0].position - craft.position).length() / camera.meters_per_dot
+  is_clear = from_craft > 1.5 * radius + 6.0 and burn != end and burn.1 != size.1 - 2
+  moved = vec2(F64(2 * (mark.0 - burn.0)), F64(4 * (mark.1 - burn.1))).length()
+  expect moved <= if is_clear { 0.0 } else { 2.0 * radius + 14.0 }
+}
+
+test "a burn anywhere in the map is marked close by, at any zoom and size" (
+  size: (Columns, Rows),
+  zoom: Zoom,
+  gap: u8,
+  column: u8,
+  end_rise: u8,
+) {
+  craft = Craft { position: vec2(-26.1 - F64(gap).powi(2) / 100.0, 0.0) }
+  for row in 0..size.1 {
+    burn = (column % size.0, row)
+    expect_marked(craft, size, zoom, burn, (burn.0, row - end_rise % 3))
+  }
+}
+
+test "a burn under a craft that fills the map is marked, whatever the map's shape" {
+  size = each((45, 11), (45, 23), (49, 17), (45, 60), (160, 11))
+  craft = Craft { position: vec2(-26.1, 0.0), heading: each(0, 450) }
+  for row in [0, size.1 / 2, size.1 - 2, size.1 - 1] {
+    for column in [0, size.0 / 2, size.0 - 1] {
+      expect_marked(craft, size, 4, (column, row), (column, row))
+    }
+  }
+}
+
+// How many burns the marks stand for, at least. A + stands for ten or more.
+fn burns_marked(frame: Frame) -> Int {
+  cells_of(frame).values().sum(((char, style)) => {
+    if style != palette.burn { 0 } else if char == '◆' { 1 } else { char.to_digit(10) else 10 }
+  })
+}
+
+test "every burn that's flown within the map's view is counted in a mark" (
+  size: (Columns, Rows),
+  seconds: [u8],
+  cursor: u8,
+) {
+  // The burns and the cursor count back from the second at which it docks.
+  var flight = Flight.new(missions.all[0])
+  flight.plan.put(0, Burn { ahead: 9, up: -4 })
+  for early in seconds.first_items(8) { flight.plan.put(354 - Int(early), Burn { turn_left: 1 }) }
+  lead = 354 - Int(cursor)
+  forecast = Forecast.of(flight, lead)
+  var flown = copy flight
+  for _ in 0..354 { flown.step() }
+  places = Map.of(flown.pulses, pulse => (pulse.second, pulse.position)).values()
+
+  for zoom in [-8, 0, 2, 3, 4] {
+    var frame = Frame.new(size)
+    draw_flight(edit frame, flight, forecast, zoom, lead: lead)
+    camera = Camera.following(forecast.path[lead].position, flight.mission.berth.face, size, zoom)
+    in_view = places.count(place => {
+      (column, row) = camera.cell_at(place)
+      0 <= column < size.0 and 0 <= row < size.1
+    })
+
+    expect in_view <= burns_marked(frame) <= places.size
+  }
+}
