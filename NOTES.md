@@ -26,6 +26,7 @@
 13. Esc never ends a flight, or changes its plan.
 14. However a mission ends, holding the key that ended it leaves the closing screen up, if that key
     starts repeating within a second, and repeats ten times a second or more.
+15. Every burn that I'll reach within the map's view is marked on it.
 
 ## Other rules
 - The flight is in the plane of a 92-minute orbit. The craft collides as a disc of radius 2 m.
@@ -66,8 +67,9 @@
   as any other does, for a star too.
 - In the planner, the map follows the craft at the cursor, or at its end if the flight is over by then.
   The planner's keys take the briefing's place.
-- The map marks each burn that the flight will reach. A mark that the craft or the forecast's ✓ or ✗
-  would hide is drawn just above it. Burns in one cell show as their number, or as + from ten on.
+- A burn's mark that would hide the craft, the forecast's ✓ or ✗ or the scale is drawn just above it. If
+  that's off the map, it goes in the nearest cell that's clear of all three, which may be inside the
+  craft's rim. Burns in one cell show as their number, or as + from ten on.
 - A flight starts paused. The clock runs at no more than 50 times real time within 30 m of the
   port, and 10 times within 5 m. The distance is looked at twenty times in a real second.
 - The - key chooses the next speed below the one that's shown, even if the port is holding that down.

@@ -147,6 +147,8 @@ rule that you can't fly through anything is tested, and not proved.
   the plot of the approach cover the path that's flown and nothing else. They also press each of the
   flight's keys just after a mission ends, and each of the planner's just after a skip ends one, to
   see that the plot stays. They hold the key that ended it too, at random rates.
+- That every burn that's reached within the map's view is marked, at any zoom and size, and that the
+  warning about fuel shows whenever the plan is short.
 
 ## What's checked at run time
 Indexes, overflow and a few conditions on values, such as that a mission's craft starts at age 0, are

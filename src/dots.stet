@@ -53,6 +53,16 @@ pub fn Dots.line(edit self, from: (Int, Int), to: (Int, Int), style: Style) {
   }
 }
 
+// The column and the row of each cell that has any dots.
+pub fn Dots.used_cells(self) -> List<(Int, Int)> {
+  var used = List<(Int, Int)>()
+  for index, cell in @cells {
+    if cell.bits != 0 { used.push((index % @columns, index / @columns)) }
+  }
+
+  used
+}
+
 // Cells with no dots leave the frame as it was.
 pub fn Dots.paint(self, edit frame: Frame) {
   for index, cell in @cells {

@@ -24,6 +24,9 @@ const dot_spacing = 3.0
 
 const arrows = ["▶", "◥", "▲", "◤", "◀", "◣", "▼", "◢"]
 
+// A column and a row.
+type Cell = (Int, Int)
+
 // `puff` is a thruster whose exhaust can still be seen. The craft is shown as it will be `lead`
 // seconds from now, or at its end if that's sooner.
 pub fn draw_flight(
@@ -48,9 +51,11 @@ pub fn draw_flight(
   draw_edges(edit frame, flight.seconds + lead)
   draw_forecast_end(edit frame, camera, forecast)
   if puff is some(thruster) { draw_puff(edit frame, camera, craft, thruster) }
-  draw_craft(edit frame, camera, craft)
-  draw_burns(edit frame, camera, flight, forecast, craft)
-  draw_scale(edit frame, camera, frame.rows - 2)
+  craft_cells = draw_craft(edit frame, camera, craft)
+  scale_cells = draw_scale(edit frame, camera, frame.rows - 2)
+
+  // The marks come last, so that nothing can hide one.
+  draw_burns(edit frame, camera, flight, forecast, craft, craft_cells + scale_cells)
 }
 
 // The whole of a flight, from its start, with a mark wherever a thruster fired.
@@ -63,9 +68,9 @@ pub fn draw_approach(edit frame: Frame, flight: Flight) {
   dots.paint(edit frame)
 
   for pulse in flight.pulses { mark(edit frame, camera, pulse.position, "•", palette.pulse) }
-  draw_craft(edit frame, camera, flight.craft)
+  _ = draw_craft(edit frame, camera, flight.craft)
   mark(edit frame, camera, flight.mission.start.position, "S", palette.heading)
-  draw_scale(edit frame, camera, frame.rows - 1)
+  _ = draw_scale(edit frame, camera, frame.rows - 1)
 }
 
 fn mark(edit frame: Frame, camera: Camera, place: Vector, symbol: Str, style: Style) {
@@ -188,20 +193,35 @@ fn draw_forecast_end(edit frame: Frame, camera: Camera, forecast: Forecast) {
 }
 
 // Marks the burns that the flight will reach. There's often one just where the craft is, or where
-// the flight ends, so a mark that would be in the way of either goes above it.
-fn draw_burns(edit frame: Frame, camera: Camera, flight: Flight, forecast: Forecast, craft: Craft) {
+// the flight ends, so a mark that would be in the way of either, or of a `spared` cell, goes above
+// it. If that would take it out of view, it goes in the nearest free cell.
+fn draw_burns(
+  edit frame: Frame,
+  camera: Camera,
+  flight: Flight,
+  forecast: Forecast,
+  craft: Craft,
+  spared: [Cell],
+) {
   reach = if is_distant(camera) { 0.0 } else { craft_radius + camera.meters_per_dot }
   (left, top) = camera.cell_at(craft.position + vec2(-reach, reach))
   (right, bottom) = camera.cell_at(craft.position + vec2(reach, -reach))
-  end = forecast.ending.map(_ => camera.cell_at(forecast.path[forecast.seconds()].position))
-  var burns_in = Map<(Int, Int), Int>()
+  var taken = Set.of(spared), burns_in = Map<Cell, Int>()
+  if forecast.ending is not none {
+    _ = taken.add(camera.cell_at(forecast.path[forecast.seconds()].position))
+  }
+
   for second, _ in flight.plan.burns {
     lead = second - flight.seconds
     if lead >= forecast.seconds() { continue }
-    (column, path_row) = camera.cell_at(forecast.path[lead].position)
-    var row = path_row
-    while (left <= column <= right and top <= row <= bottom) or end == (column, row) { row -= 1 }
-    burns_in.increment((column, row))
+    own = camera.cell_at(forecast.path[lead].position)
+    var cell = copy own
+    while (left <= cell.0 <= right and top <= cell.1 <= bottom) or taken.has(cell) { cell.1 -= 1 }
+    if is_in_view(frame, own) and not is_in_view(frame, cell) {
+      cell = nearest_free_cell(frame, own, taken)
+    }
+
+    burns_in.increment(cell)
   }
 
   for (column, row), burns in burns_in {
@@ -210,12 +230,34 @@ fn draw_burns(edit frame: Frame, camera: Camera, flight: Flight, forecast: Forec
   }
 }
 
-// From close up, the craft is the disc that collides, with a wedge that points at its nose.
-fn draw_craft(edit frame: Frame, camera: Camera, craft: Craft) {
+fn is_in_view(frame: Frame, cell: Cell) -> Bool {
+  0 <= cell.0 < frame.columns and 0 <= cell.1 < frame.rows
+}
+
+// It's `own` if the frame is so small that every cell is taken.
+fn nearest_free_cell(frame: Frame, own: Cell, taken: Set<Cell>) -> Cell {
+  var nearest = own, least = Int.max_value()
+  for row in 0..frame.rows {
+    for column in 0..frame.columns {
+      (across, down) = ((column - own.0) * dots_across, (row - own.1) * dots_down)
+      squared = across * across + down * down
+      if squared < least and not taken.has((column, row)) {
+        (nearest, least) = ((column, row), squared)
+      }
+    }
+  }
+
+  nearest
+}
+
+// From close up, the craft is the disc that collides, with a wedge that points at its nose. Returns
+// the cells that it's drawn in.
+fn draw_craft(edit frame: Frame, camera: Camera, craft: Craft) -> List<Cell> {
   if is_distant(camera) {
     eighth = full_turn / arrows.size
     arrow = arrows[(craft.heading + eighth / 2) / eighth % arrows.size]
-    return mark(edit frame, camera, craft.position, arrow, palette.craft)
+    mark(edit frame, camera, craft.position, arrow, palette.craft)
+    return [camera.cell_at(craft.position)]
   }
 
   nose = craft.nose()
@@ -231,13 +273,17 @@ fn draw_craft(edit frame: Frame, camera: Camera, craft: Craft) {
   })
 
   dots.paint(edit frame)
+  dots.used_cells()
 }
 
-// A ruler of a round length.
-fn draw_scale(edit frame: Frame, camera: Camera, row: Int) {
+// A ruler of a round length. Returns its cells and the one after, since a count of burns there
+// would read as "50 m2".
+fn draw_scale(edit frame: Frame, camera: Camera, row: Int) -> List<Cell> {
   meters_per_cell = camera.meters_per_dot * F64(dots_across)
   lengths = [1, 2, 5, 10, 20, 50, 100, 200, 500, 1000, 2000, 5000]
-  meters = lengths.first_where(length => F64(length) >= 5.0 * meters_per_cell) else return
+  meters = lengths.first_where(length => F64(length) >= 5.0 * meters_per_cell) else return []
   cells = (F64(meters) / meters_per_cell).round().to_int_clamped()
-  frame.put(0, row, "├{"─".repeat(cells - 1)}┤ {meters} m", palette.faint)
+  ruler = "├{"─".repeat(cells - 1)}┤ {meters} m"
+  frame.put(0, row, ruler, palette.faint)
+  List.filled_by(ruler.char_count() + 1, column => (column, row))
 }

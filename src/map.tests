@@ -307,14 +307,14 @@ test "the craft is drawn where it will be at the cursor, and pointing as it will
 type Columns = Size where 45 <= it <= 100
 type Rows = Size where 11 <= it <= 40
 
-// Each cell's character and style, by its column and row.
+// The character and the style of each cell that isn't blank, by its column and row.
 fn cells_of(frame: Frame) -> Map<(Int, Int), (Char, Style)> {
   var found = Map<(Int, Int), (Char, Style)>()
   for row, runs in frame.runs() {
     var column = 0
     for run in runs {
       for char in run.text.chars {
-        found[(column, row)] = (char, run.style)
+        if char != ' ' { found[(column, row)] = (char, run.style) }
         column += 1
       }
     }
@@ -335,9 +335,10 @@ fn expect_marked(craft: Craft, size: (Size, Size), zoom: Zoom, burn: (Int, Int),
   draw_flight(edit marked, flight, forecast, zoom)
 
   // The mark is the only change, and takes nothing from the craft, the ending or the scale.
-  before = cells_of(bare)
-  changes = cells_of(marked).entry_list().filter(cell => before.get(cell.key) != cell.value)
+  (before, after) = (cells_of(bare), cells_of(marked))
+  changes = after.entry_list().filter(cell => before.get(cell.key) != cell.value)
   expect changes.map(cell => cell.value.0) == ['◆']
+  expect before.all((cell, _) => after.has(cell))
   mark = changes[0].key
   expect before.get(mark)?.1 != palette.craft and mark != end
   (scale, _) = bare.text().lines()[size.1 - 2].cut('m')
