@@ -1,5 +1,5 @@
 // Wins the first mission in the built program, PROGRAM, on a terminal of its own. It does so by
-// hand, by a plan and by skips, and times the keys and a skip on the longest plan.
+// hand, by a plan and by skips, times the keys and a skip on the longest plan, and holds q.
 import exec
 import net
 import settings
@@ -49,6 +49,19 @@ fn time_longest_skips(terminal: net.Conn, edit screen: tui.Pane) {
   if skipping / 10 > 100ms { panic("a skip of three hours takes {skipping / 10}") }
 }
 
+// Gives up by a q that's held for two seconds. If that quit too, r wouldn't start the mission
+// again.
+fn hold_q(terminal: net.Conn, edit screen: tui.Pane) {
+  for _ in 0..60 {
+    terminal.add("q".bytes)
+    _ = tasks.sleep(33ms)
+  }
+
+  wait_for(terminal, edit screen, "CALLED OFF")
+  terminal.add("r".bytes)
+  wait_for(terminal, edit screen, "PAUSED  0:00")
+}
+
 fn main() {
   program = settings.program("PROGRAM") else panic("PROGRAM isn't set")
   options = exec.Start {
@@ -75,7 +88,8 @@ fn main() {
   terminal.add("r".bytes)
   time_longest_plan(terminal, edit screen)
   time_longest_skips(terminal, edit screen)
-  terminal.add(("qrp>" + "\x1b[C".repeat(9) + "\x1b[B".repeat(4)).bytes)
+  hold_q(terminal, edit screen)
+  terminal.add(("p>" + "\x1b[C".repeat(9) + "\x1b[B".repeat(4)).bytes)
   wait_for(terminal, edit screen, "You dock in 6:54")
   terminal.add("+++ ".bytes)
   wait_for(terminal, edit screen, "DOCKED")
