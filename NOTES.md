@@ -1,8 +1,7 @@
 # Notes
 
 ## Open questions
-- What should a skip do if the flight ends at or before the cursor? The ticket doesn't say. It flies to
-  that ending, even a collision, since that's where the planner shows the craft. It could refuse instead.
+None.
 
 ## Rules that must always hold
 1. I dock exactly when my offset, angle and closing speed are within the limits shown at the instant
@@ -63,10 +62,10 @@
 - The cursor ranges from the present second to three hours later, and a move past either end stops
   there. A slide may jump over a burn. It does nothing, and the cursor stays, if there's no burn at the
   cursor, or it would land on another or outside that range.
-- A skip stops at any ending on the way to the cursor, and the closing screen follows. The ending counts
-  as any other does, for a star too.
+- A skip flies to any ending at or before the cursor, even a collision, and is never refused. The ending
+  counts as any other does, for a star too.
 - In the planner, the map follows the craft at the cursor, or at its end if the flight is over by then.
-  The planner's keys take the briefing's place.
+  The planner's keys take the briefing's place. Even the widest zoom needn't fit the whole plan.
 - A burn's mark that would hide the craft, the forecast's ✓ or ✗ or the scale is drawn just above it. If
   that's off the map, it goes in the nearest cell that's clear of all three, which may be inside the
   craft's rim. Burns in one cell show as their number, or as + from ten on.

@@ -146,7 +146,8 @@ rule that you can't fly through anything is tested, and not proved.
   verdict follows from the numbers shown, that the forecast's words come true, and that its dots and
   the plot of the approach cover the path that's flown and nothing else. They also press each of the
   flight's keys just after a mission ends, and each of the planner's just after a skip ends one, to
-  see that the plot stays. They hold the key that ended it too, at random rates.
+  see that the plot stays. They hold the key that ended it too, at random rates. So the waits on the
+  closing screen are tested, and not proved.
 - That every burn that's reached within the map's view is marked, at any zoom and size, and that the
   warning about fuel shows whenever the plan is short.
 
