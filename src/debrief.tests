@@ -56,13 +56,13 @@ test "a speed that gains less than the allowance before it touches isn't rounded
 type Taps = Int where 0 <= it <= 15
 
 // A thruster, how many pulses, and the seconds to coast after them.
-type Burn = (Thruster, Taps, u8)
+type Leg = (Thruster, Taps, u8)
 
 // Also returns the second and the speed, in mm/s rounded up, at the start and the end of each
 // second flown, and as the craft is left.
-fn fly(mission: Mission, burns: [Burn]) -> (Flight, List<(Int, Int)>) {
+fn fly(mission: Mission, legs: [Leg]) -> (Flight, List<(Int, Int)>) {
   var flight = Flight.new(mission), flown = List<Craft>()
-  for (thruster, taps, wait) in burns.first_items(8) {
+  for (thruster, taps, wait) in legs.first_items(8) {
     for _ in 0..taps { flight.fire(thruster) }
     for _ in 0..wait {
       flown.push(flight.craft)
@@ -75,24 +75,24 @@ fn fly(mission: Mission, burns: [Burn]) -> (Flight, List<(Int, Int)>) {
   (flight, flown.map(craft => (craft.age, docking.speed_mm(craft.velocity.length(), craft.age))))
 }
 
-test "the top speed is the highest of every second flown" (burns: [Burn]) {
-  (flight, speeds) = fly(missions.all[each(0..missions.all.size)], burns)
+test "the top speed is the highest of every second flown" (legs: [Leg]) {
+  (flight, speeds) = fly(missions.all[each(0..missions.all.size)], legs)
   screen = screen_after(flight, flight.ending else :called_off)
   expect tenths_after(screen, "Speed, up to") == speeds.map(((_, mm)) => mm).max()
 }
 
-test "the speed chart is that of every second flown" (burns: [Burn]) {
-  (flight, speeds) = fly(missions.all[each(0..missions.all.size)], burns)
+test "the speed chart is that of every second flown" (legs: [Leg]) {
+  (flight, speeds) = fly(missions.all[each(0..missions.all.size)], legs)
   var session = ui.Session.new((60, 12)), expected = tui.Frame.new((60, 12))
   shown = session.render((edit provider) => with ui.View = edit provider { speed_chart(flight) })
   chart.draw(edit expected, "", speeds.map(((second, mm)) => (second, F64(mm))), palette.approach)
   expect shown.runs()[1..] == expected.runs()[1..]
 }
 
-test "the fuel chart is what had left the tank at every second" (burns: [Burn]) {
+test "the fuel chart is what had left the tank at every second" (legs: [Leg]) {
   var flight = Flight.new(missions.all[each(0..missions.all.size)])
   var spent: List<(Int, F64)> = [(0, 0.0)]
-  for (thruster, taps, wait) in burns.first_items(8) {
+  for (thruster, taps, wait) in legs.first_items(8) {
     for _ in 0..taps { flight.fire(thruster) }
     for _ in 0..=wait {
       spent.push((flight.seconds, F64(flight.mission.fuel - flight.fuel)))

@@ -1,8 +1,6 @@
 import vectors { vec2 }
+import ./flights { fire_each, flight_from, signed_taps }
 import ./missions
-
-// The first mission, but from this start.
-fn flight_from(start: Craft) -> Flight { Flight.new(Mission { ..missions.all[0], start }) }
 
 fn Flight.coast(edit self, seconds: Int) {
   for _ in 0..seconds { @step() }
@@ -106,20 +104,12 @@ test "a burn that the flight doesn't reach never fires" {
 
 type Taps = Int where -15 <= it <= 15
 
-fn Flight.tap(edit self, taps: Int, positive: Thruster, negative: Thruster) {
-  for _ in 0..taps.abs() {
-    @fire(if taps > 0 { positive } else { negative })
-  }
-}
-
 test "a plan flies as the same pulses do by hand" (burns: [(u8, Taps, Taps, Taps)]) {
   var planned = Flight.new(missions.all[each(0..missions.all.size)])
   var by_hand = copy planned, second = 0
   for (wait, ahead, up, turn_left) in burns {
     planned.plan.put(second, Burn { ahead, up, turn_left })
-    by_hand.tap(ahead, :ahead, :back)
-    by_hand.tap(up, :up, :down)
-    by_hand.tap(turn_left, :turn_left, :turn_right)
+    fire_each(edit by_hand, signed_taps(ahead, up, turn_left))
     by_hand.coast(Int(wait) + 1)
     second += Int(wait) + 1
   }

@@ -1,4 +1,5 @@
 import vectors { vec2 }
+import ./flights { flight_from }
 import ./missions { Mission }
 import ./orbit { Thruster }
 import ./plan { Burn }
@@ -22,7 +23,7 @@ test "a flight that's left alone follows its forecast" (burns: [(Thruster, u8)])
 
 test "a forecast stops at a docking" {
   start = Craft { position: vec2(-27.0, 0.0), velocity: vec2(0.06, 0.0) }
-  forecast = Forecast.of(Flight.new(Mission { ..missions.all[0], start }))
+  forecast = Forecast.of(flight_from(start))
   expect forecast.ending is some(:docked(_)) and forecast.seconds() == 17
 }
 

@@ -1,4 +1,5 @@
 import extra/tui
+import ./flights { fire_each, flight_from, signed_taps }
 import ./missions
 import ./orbit { Thruster, lap_seconds }
 import ./plan { Burn }
@@ -20,8 +21,6 @@ fn run_at(flight: Flight, place: Vector) -> tui.Run {
 
   tui.Run { text: " " }
 }
-
-fn flight_from(start: Craft) -> Flight { Flight.new(Mission { ..missions.all[0], start }) }
 
 test "the map shows each thing where it is" {
   flight = flight_from(Craft { position: vec2(60.0, 0.0) })
@@ -153,15 +152,9 @@ test "any forecast is dotted all along the path that's flown, and nowhere else" 
   zoom: Zoom,
 ) {
   var flight = Flight.new(missions.all[each(0..missions.all.size)])
-  for _ in 0..ahead.abs() {
-    flight.fire(if ahead > 0 { :ahead } else { :back })
-  }
-
+  fire_each(edit flight, signed_taps(ahead: ahead))
   for _ in 0..wait { flight.step() }
-  for _ in 0..up.abs() {
-    flight.fire(if up > 0 { :up } else { :down })
-  }
-
+  fire_each(edit flight, signed_taps(up: up))
   _ = expect_true_forecast(flight, zoom)
 }
 
@@ -195,11 +188,11 @@ test "an arrow points at a distant port" {
 }
 
 test "the plot of any approach has the whole path that was flown, and nothing else" (
-  burns: [(Thruster, Taps, u8)],
+  legs: [(Thruster, Taps, u8)],
 ) {
   var flight = Flight.new(missions.all[each(0..missions.all.size)])
   var places: List<Vector> = [flight.craft.position]
-  for (thruster, taps, wait) in burns.first_items(6) {
+  for (thruster, taps, wait) in legs.first_items(6) {
     for _ in 0..taps.abs() { flight.fire(thruster) }
     for _ in 0..4 * Int(wait) {
       flight.step()

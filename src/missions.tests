@@ -1,24 +1,10 @@
 import ./flight { Flight }
+import ./flights { flown_by_hand, solutions }
 import ./orbit { Thruster }
-import ./solutions { solutions }
-
-fn flown(mission: Mission, burns: [(Int, Thruster, Int)]) -> Flight {
-  var flight = Flight.new(mission)
-  for now in 0..20_000 {
-    for (second, thruster, pulses) in burns {
-      if second != now { continue }
-      for _ in 0..pulses { flight.fire(thruster) }
-    }
-
-    flight.step()
-  }
-
-  flight
-}
 
 test "every mission can be won within its par" {
   index = each(0..all.size)
-  flight = flown(all[index], solutions[index])
+  flight = flown_by_hand(all[index], solutions[index])
   expect flight.ending is some(:docked(_))
   expect flight.pulses.size <= all[index].par < all[index].fuel
 }
@@ -26,7 +12,7 @@ test "every mission can be won within its par" {
 test "no mission ends at its start, or is won by doing nothing" {
   mission = all[each(0..all.size)]
   expect mission.ending_at(mission.start) is none
-  expect flown(mission, []).ending is not some(:docked(_))
+  expect flown_by_hand(mission, []).ending is not some(:docked(_))
 }
 
 // The tests of contact count on this, to cover every speed. Pulses aside, coasting keeps
@@ -43,7 +29,7 @@ test "no craft can reach 4 m/s" {
 test "a whole tank spent at a thin mast or a panel still hits it" {
   (height, kind) = each((4.7, Kind.hull), (16.0, Kind.panel))
   start = Craft { position: vec2(-F64(each(200..220)) / 10.0 - 1.0, height) }
-  flight = flown(Mission { ..all[0], start }, [(0, :ahead, 80)])
+  flight = flown_by_hand(Mission { ..all[0], start }, [(0, :ahead, 80)])
   expect flight.ending == :hit(kind) and flight.craft.position.x < -14.0
 }
 

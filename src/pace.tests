@@ -1,11 +1,11 @@
 import vectors { vec2 }
-import ./missions { Mission }
+import ./flights { flight_from }
+import ./missions
 import ./orbit { Craft }
 
 // How long a craft that's at rest this far ahead flies in one real second.
 fn seconds_flown(take pace: Pace, ahead: F64) -> Int {
-  var flight =
-    Flight.new(Mission { ..missions.all[0], start: Craft { position: vec2(ahead, 0.0) } })
+  var flight = flight_from(Craft { position: vec2(ahead, 0.0) })
   for _ in 0..20 { pace.advance(edit flight) }
   flight.seconds
 }

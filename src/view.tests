@@ -1,13 +1,13 @@
 // A Session runs the view with no terminal.
 import extra/term_ui as ui
 import extra/tui { Event, Frame }
+import ./flights { Firing, first_docking, flown_by_hand, signed_taps, solutions }
 import ./forecast { Forecast }
 import ./instruments
 import ./map
 import ./missions
 import ./orbit { Thruster }
 import ./palette
-import ./solutions { solutions }
 import ./units
 
 const up = "\x1b[A"
@@ -85,8 +85,7 @@ fn Game.coast_to(edit self, second: Int) {
   @press(" ")
 }
 
-// Each burn is a second, a thruster and how many pulses.
-fn Game.fly(edit self, burns: [(Int, Thruster, Int)]) {
+fn Game.fly(edit self, burns: [Firing]) {
   for (second, thruster, pulses) in burns {
     @coast_to(second)
     @press(key_of(thruster).repeat(pulses))
@@ -278,8 +277,7 @@ test "the nearest pass is as near and as soon as the forecast's words say" (
 ) {
   set_time_limit(120s)
   var game = Game.flying(mission: each(1..=6))
-  game.press((if ahead > 0 { right } else { left }).repeat(ahead.abs()))
-  game.press((if rise > 0 { up } else { down }).repeat(rise.abs()))
+  game.press(signed_taps(ahead, rise).map(key_of).join(""))
 
   // From the craft's rim to the middle of the port, for a lap.
   var flight = game.flight()
@@ -391,7 +389,7 @@ test "a bounce shows which limit was broken" {
 // Flies the first mission through the keys. After the last burn the forecast has to say `words`,
 // and the flight then has to end at that second, with the readings foreseen and all of `texts`
 // shown.
-fn expect_ending(burns: [(Int, Thruster, Int)], words: Str, second: Int, texts: [Str]) {
+fn expect_ending(burns: [Firing], words: Str, second: Int, texts: [Str]) {
   var game = Game.flying()
   game.fly(burns)
   outlook = game.panel_from("IF YOU COAST").join(" ")
@@ -405,7 +403,7 @@ fn expect_ending(burns: [(Int, Thruster, Int)], words: Str, second: Int, texts: 
 }
 
 test "a craft that touches the port too far off its axis bounces, though it's sliding inward" {
-  burns: List<(Int, Thruster, Int)> = [(0, :ahead, 18), (187, :back, 10), (187, :down, 38)]
+  burns: List<Firing> = [(0, :ahead, 18), (187, :back, 10), (187, :down, 38)]
   texts = ["BOUNCED OFF", "✗ Offset m 1.33 1.20", "✓ Closing cm/s 7.7 12.0"]
   expect_ending(burns, "You bounce off", 207, texts)
 }
@@ -421,7 +419,7 @@ test "a craft that touches the port a hair too fast bounces, though it's slowing
 }
 
 test "a spinning craft is judged by its angle as it touches the port" {
-  burns: List<(Int, Thruster, Int)> = [(0, :ahead, 9), (0, :down, 4)]
+  burns: List<Firing> = [(0, :ahead, 9), (0, :down, 4)]
   texts = ["DOCKED", "13 of 80", "Offset m 1.14", "Closing cm/s 9.3", "Speed at contact 9.9 cm/s"]
   expect_ending(burns, "You dock", 354, texts)
 
@@ -452,12 +450,7 @@ test "the speed at contact and the top speed are those of the touch" {
 // It brakes short of the port and slides along its face, and is closing at 0.003 cm/s as it
 // touches.
 test "a craft that touches the port just before it would back away docks" {
-  burns: List<(Int, Thruster, Int)> = [
-    (0, :ahead, 16),
-    (0, :down, 11),
-    (182, :back, 16),
-    (182, :up, 18),
-  ]
+  burns: List<Firing> = [(0, :ahead, 16), (0, :down, 11), (182, :back, 16), (182, :up, 18)]
   expect_ending(burns, "You dock", 282, ["DOCKED", "Offset m 0.02", "✓ Closing cm/s 0.1 12.0"])
 }
 
@@ -682,7 +675,7 @@ fn Game.move_cursor_to(edit self, second: Int) {
 }
 
 // At the start of a mission, with these burns planned and the cursor on the last.
-fn Game.planning(mission: Int, burns: [(Int, Thruster, Int)]) -> Game {
+fn Game.planning(mission: Int, burns: [Firing]) -> Game {
   var game = Game.flying(mission)
   game.press("p")
   for (second, thruster, pulses) in burns {
@@ -696,11 +689,6 @@ fn Game.planning(mission: Int, burns: [(Int, Thruster, Int)]) -> Game {
 fn Game.expect_shown(edit self, texts: [Str]) {
   screen = @frame().text().words().list().join(" ")
   for text in texts { expect screen.contains(text) }
-}
-
-// The first mission's docking, from this second.
-fn first_docking(second: Int) -> List<(Int, Thruster, Int)> {
-  [(second, :ahead, 9), (second, :down, 4)]
 }
 
 test "p opens the planner and pauses, p or Esc closes it, and Space closes it and flies" {
@@ -748,7 +736,7 @@ test "each thruster key plans its own pulse, and the opposite key takes it away"
 }
 
 test "a planned docking costs nothing until it's flown" {
-  var game = Game.planning(1, first_docking(0))
+  var game = Game.planning(1, first_docking())
   game.expect_shown(["FUEL LEFT 80 of 80", "13 planned", "WITH YOUR PLAN", "You dock in 5:54"])
   game.press(left)
   game.expect_shown(["12 planned", "You bounce off in 6:31", "✗ Offset m 1.46"])
@@ -895,7 +883,7 @@ test "the panel at the cursor reads as NOW does, after the same pulses by hand" 
 }
 
 test "a burn in the last second before a touch fires, and one at the touch doesn't" {
-  var game = Game.planning(1, first_docking(0) + [(353, Thruster.ahead, 3)])
+  var game = Game.planning(1, first_docking() + [(353, Thruster.ahead, 3)])
   if each(true, false) {
     game.expect_shown(["AT 5:53", "To the port", "You bounce off in 5:54", "✗ Closing cm/s 12.3"])
     game.coast_to_end()
@@ -953,29 +941,20 @@ test "any plan flies as its pulses do by hand, through pauses and changes of spe
   burns: [(u8, Thruster)],
   choices: [u8],
 ) {
-  var pulses: List<(Int, Thruster, Int)> = [], second = 0
+  var pulses: List<Firing> = [], second = 0
   for (wait, thruster) in burns.first_items(6) {
     pulses.push((second, thruster, 1 + wait % 3))
     second += 1 + wait % 5
   }
 
-  var game = Game.planning(2, pulses), by_hand = Flight.new(missions.all[1])
+  var game = Game.planning(2, pulses)
   game.press(" ")
   for choice in choices.first_items(12) {
     game.press(["+", "++++", "-", " ", "p", "p "][choice % 6])
     game.wait(100ms)
   }
 
-  while by_hand.seconds < game.flight().seconds {
-    for (at, thruster, taps) in pulses {
-      if at == by_hand.seconds {
-        for _ in 0..taps { by_hand.fire(thruster) }
-      }
-    }
-
-    by_hand.step()
-  }
-
+  var by_hand = flown_by_hand(missions.all[1], pulses, game.flight().seconds)
   by_hand.plan = game.flight().plan
   expect game.flight() == by_hand
   expect by_hand.plan.pulses() == pulses.sum(((_, _, taps)) => taps) - by_hand.pulses.size
@@ -1128,7 +1107,7 @@ test "a skip needs no fuel, and ends a refusal" {
 }
 
 test "a skip keeps the zoom and the chosen speed, even one that the port holds down" {
-  var game = Game.planning(1, first_docking(0))
+  var game = Game.planning(1, first_docking())
   game.press("xx+++>>>>>")
   before = game.app.attempt else panic("it isn't flying")
   game.press("\r")
@@ -1195,7 +1174,7 @@ test "a skip to an ending, or past it, stops there and shows the same closing sc
 }
 
 test "no key that was meant for the planner changes the closing screen that a skip brings" {
-  var game = Game.planning(1, first_docking(0))
+  var game = Game.planning(1, first_docking())
   game.move_cursor_to(600)
   planner_keys = game.session.active_events()
   game.press(each("\r", "\r\r\r"))
