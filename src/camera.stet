@@ -1,6 +1,6 @@
 // Which part of space a picture shows, and how large.
 import vectors { vec2 }
-import ./dots { dots_across, dots_down }
+import ./dots { Cell, dots_across, dots_down }
 import ./orbit { Vector }
 
 // Steps closer than the view that fits everything. Two steps double the size.
@@ -52,7 +52,7 @@ pub fn Camera.dot_at(self, place: Vector) -> (Int, Int) {
   (offset.x.round().to_int_clamped(), (-offset.y).round().to_int_clamped())
 }
 
-pub fn Camera.cell_at(self, place: Vector) -> (Int, Int) {
+pub fn Camera.cell_at(self, place: Vector) -> Cell {
   (x, y) = @dot_at(place)
   (x.floor_div(dots_across), y.floor_div(dots_down))
 }

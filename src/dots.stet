@@ -8,12 +8,16 @@ pub const dots_down = 4
 const blank_braille: u32 = 0x2800
 const bit_for_dot: [[u8; 2]; 4] = [[0x01, 0x08], [0x02, 0x10], [0x04, 0x20], [0x40, 0x80]]
 
-type Cell { bits: u8 = 0, style: Style = Style {} }
+// A column and a row.
+pub type Cell = (Int, Int)
 
-pub type Dots { columns: Size, rows: Size, cells: List<Cell> }
+// The dots that one cell has.
+type Pattern { bits: u8 = 0, style: Style = Style {} }
+
+pub type Dots { columns: Size, rows: Size, patterns: List<Pattern> }
 
 pub fn Dots.new(columns: Size, rows: Size) -> Dots {
-  Dots { columns, rows, cells: List.filled(columns * rows, Cell {}) }
+  Dots { columns, rows, patterns: List.filled(columns * rows, Pattern {}) }
 }
 
 pub fn Dots.width(self) -> Int { @columns * dots_across }
@@ -23,9 +27,9 @@ pub fn Dots.height(self) -> Int { @rows * dots_down }
 // A dot outside the picture is left out. A cell has one style, which is that of its latest dot.
 pub fn Dots.plot(edit self, x: Int, y: Int, style: Style) {
   if not (0 <= x < @width() and 0 <= y < @height()) { return }
-  edit cell = @cells[y / dots_down * @columns + x / dots_across]
-  cell.bits |= bit_for_dot[y % dots_down][x % dots_across]
-  cell.style = style
+  edit pattern = @patterns[y / dots_down * @columns + x / dots_across]
+  pattern.bits |= bit_for_dot[y % dots_down][x % dots_across]
+  pattern.style = style
 }
 
 // Plots each dot from one corner to the other, inclusive, that `has_dot` picks.
@@ -53,11 +57,11 @@ pub fn Dots.line(edit self, from: (Int, Int), to: (Int, Int), style: Style) {
   }
 }
 
-// The column and the row of each cell that has any dots.
-pub fn Dots.used_cells(self) -> List<(Int, Int)> {
-  var used = List<(Int, Int)>()
-  for index, cell in @cells {
-    if cell.bits != 0 { used.push((index % @columns, index / @columns)) }
+// The cells that have any dots.
+pub fn Dots.used_cells(self) -> List<Cell> {
+  var used = List<Cell>()
+  for index, pattern in @patterns {
+    if pattern.bits != 0 { used.push((index % @columns, index / @columns)) }
   }
 
   used
@@ -65,9 +69,9 @@ pub fn Dots.used_cells(self) -> List<(Int, Int)> {
 
 // Cells with no dots leave the frame as it was.
 pub fn Dots.paint(self, edit frame: Frame) {
-  for index, cell in @cells {
-    if cell.bits == 0 { continue }
-    glyph = Char.of(blank_braille + cell.bits) else panic("every Braille pattern is a character")
-    frame.put(index % @columns, index / @columns, "{glyph}", cell.style)
+  for index, pattern in @patterns {
+    if pattern.bits == 0 { continue }
+    glyph = Char.of(blank_braille + pattern.bits) else panic("every Braille pattern is a character")
+    frame.put(index % @columns, index / @columns, "{glyph}", pattern.style)
   }
 }

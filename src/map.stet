@@ -2,7 +2,7 @@
 import vectors { vec2 }
 import extra/tui { Frame, Style }
 import ./camera { Camera, Zoom }
-import ./dots { Dots, dots_across, dots_down }
+import ./dots { Cell, Dots, dots_across, dots_down }
 import ./flight { Flight }
 import ./forecast { Forecast }
 import ./missions { Mission }
@@ -23,9 +23,6 @@ const smallest_radius = 3.0
 const dot_spacing = 3.0
 
 const arrows = ["▶", "◥", "▲", "◤", "◀", "◣", "▼", "◢"]
-
-// A column and a row.
-type Cell = (Int, Int)
 
 // `puff` is a thruster whose exhaust can still be seen. The craft is shown as it will be `lead`
 // seconds from now, or at its end if that's sooner.
