@@ -3,6 +3,7 @@ import sockets { FakeSignals }
 import system { FakeEnv, FakeLog, FakeStdin, FakeStdout }
 import unix { FakeTerminal }
 import extra/tui
+import ./frames { squeezed }
 
 with Env = FakeEnv.new(),
   Log = FakeLog.new(),
@@ -43,7 +44,7 @@ fn screen_at(time: Duration) -> Text {
   (drawn, _) = Stdout.out.cut_bytes("\x1b[?1049l")  // That puts the shell's screen back.
   var terminal = tui.Pane.new(80, 24, 0)
   _ = terminal.push(drawn)
-  terminal.frame(0).text().words().list().join(" ")
+  squeezed(terminal.frame(0).text())
 }
 
 test "a flight goes on after Alt-Esc, one Esc or two" {

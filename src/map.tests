@@ -1,75 +1,60 @@
-import extra/tui
 import ./flights { fire_each, flight_from, signed_taps }
+import ./frames { Glyph, glyphs_of }
 import ./missions
 import ./orbit { Thruster, lap_seconds }
 import ./plan { Burn }
 
-// What's in the cell that shows this place.
-fn run_at(flight: Flight, place: Vector) -> tui.Run {
-  var frame = Frame.new((60, 20))
-  draw_flight(edit frame, flight, Forecast.of(flight), 0)
-  camera = Camera.following(flight.craft.position, flight.mission.berth.face, (60, 20), 0)
-  (column, row) = camera.cell_at(place)
-  var start = 0
-  for run in frame.runs()[row] {
-    if run.text.char_list().get(column - start) is some(char) {
-      return tui.Run { text: "{char}", style: run.style }
-    }
+const cells = (60, 20)
 
-    start += run.text.char_count()
-  }
+type Taps = Int where -20 <= it <= 20
 
-  tui.Run { text: " " }
+// From the map on the smallest terminal up.
+type Columns = Size where 45 <= it <= 100
+type Rows = Size where 11 <= it <= 40
+
+// The map of a flight, with the planner's cursor this many seconds ahead.
+fn map_of(flight: Flight, lead: Size = 0) -> Frame {
+  var frame = Frame.new(cells)
+  draw_flight(edit frame, flight, Forecast.of(flight, lead), lead: lead)
+  frame
 }
 
-test "the map shows each thing where it is" {
-  flight = flight_from(Craft { position: vec2(60.0, 0.0) })
-  expect run_at(flight, vec2(-24.0, 0.0)).style == palette.port
-  expect run_at(flight, vec2(0.0, 0.0)).text == "⣿"
-  expect run_at(flight, vec2(14.0, 18.0)).style == palette.panel
-  expect run_at(flight, vec2(29.0, 0.0)).style == palette.visitor
-  expect run_at(flight, vec2(60.0, 0.0)).style == palette.craft
-  expect run_at(flight, vec2(45.0, 0.0)).text == " "
+fn camera_on(flight: Flight, zoom: Zoom = 0) -> Camera {
+  Camera.following(flight.craft.position, flight.mission.berth.face, cells, zoom)
 }
 
-test "a distant craft is an arrow that points the way it does" {
-  (heading, arrow) = each((0, "▶"), (900, "▲"), (2200, "◣"), (3500, "▶"))
-  start = Craft { position: vec2(-200.0, 0.0), heading }
-  expect run_at(flight_from(start), start.position).text == arrow
+// What's in the cell that shows this place, unless it's blank.
+fn glyph_at(flight: Flight, place: Vector) -> Glyph? {
+  glyphs_of(map_of(flight)).get(camera_on(flight).cell_at(place))
+}
+
+fn cells_with(symbol: Char, frame: Frame) -> List<Cell> {
+  glyphs_of(frame).filter_map((cell, glyph) => if glyph.char == symbol { cell } else { none })
 }
 
 type Dot = (Int, Int)
 
 // A frame, read back. `dots` are those in one style, and `covered` has the cells that show
-// something else, by column and row.
-data Picture { dots: Set<Dot> = Set(), covered: Set<(Int, Int)> = Set() }
+// something else.
+data Picture { dots: Set<Dot> = Set(), covered: Set<Cell> = Set() }
 
 // Unicode's order for the dots of a Braille pattern, from its lowest bit.
 const braille_order = [(0, 0), (0, 1), (0, 2), (1, 0), (1, 1), (1, 2), (0, 3), (1, 3)]
 
 fn Picture.of(frame: Frame, style: Style) -> Picture {
   var picture = Picture {}
-  for row, runs in frame.runs() {
-    var column = 0
-    for run in runs {
-      for char in run.text.chars {
-        if run.style == style and char is '⠁'..='⣿' {
-          for bit, (x, y) in braille_order {
-            if (Int(char) >> bit) % 2 == 1 { picture.dots.add((column * 2 + x, row * 4 + y)) }
-          }
-        } else if char != ' ' {
-          picture.covered.add((column, row))
-        }
-
-        column += 1
+  for (column, row), glyph in glyphs_of(frame) {
+    if glyph.style == style and glyph.char is '⠁'..='⣿' {
+      for bit, (x, y) in braille_order {
+        if (Int(glyph.char) >> bit) % 2 == 1 { picture.dots.add((column * 2 + x, row * 4 + y)) }
       }
+    } else {
+      picture.covered.add((column, row))
     }
   }
 
   picture
 }
-
-const cells = (60, 20)
 
 fn Picture.can_show(self, dot: Dot) -> Bool {
   0 <= dot.0 < cells.0 * 2 and 0 <= dot.1 < cells.1 * 4 and not @covered.has((dot.0 / 2, dot.1 / 4))
@@ -104,7 +89,7 @@ fn expect_true_forecast(flight: Flight, zoom: Zoom) -> Int {
   draw_flight(edit frame, flight, Forecast.of(flight), zoom)
   draw_flight(edit bare, flight, Forecast { path: [flight.craft], ending: none }, zoom)
   picture = Picture.of(frame, palette.forecast)
-  camera = Camera.following(flight.craft.position, flight.mission.berth.face, cells, zoom)
+  camera = camera_on(flight, zoom)
   path = places_ahead(flight).map(place => camera.dot_at(place))
 
   // No dot is off the path. A cell has one style, so a guide or the trail may lend it some dots.
@@ -123,27 +108,80 @@ fn expect_true_forecast(flight: Flight, zoom: Zoom) -> Int {
   picture.dots.size
 }
 
+// Draws a forecast that goes from the craft to one cell, has a burn there, and ends in another.
+fn expect_marked(craft: Craft, size: (Size, Size), zoom: Zoom, burn: Cell, end: Cell) {
+  var flight = flight_from(craft), bare = Frame.new(size), marked = Frame.new(size)
+  camera = Camera.following(craft.position, flight.mission.berth.face, size, zoom)
+  path =
+    [burn, end].map(((column, row)) => Craft { position: camera.place_at(2 * column, 4 * row) })
+  forecast = Forecast { path: [craft] + path, ending: :hit(:panel) }
+  draw_flight(edit bare, flight, forecast, zoom)
+  flight.plan.put(1, Burn { up: 1 })
+  draw_flight(edit marked, flight, forecast, zoom)
+
+  // The mark is the only change, and takes nothing from the craft, the ending or the scale.
+  (before, after) = (glyphs_of(bare), glyphs_of(marked))
+  changes = after.entry_list().filter(cell => before.get(cell.key) != cell.value)
+  expect changes.map(cell => cell.value.char) == ['◆']
+  expect before.all((cell, _) => after.has(cell))
+  mark = changes[0].key
+  expect before.get(mark)?.style != palette.craft and mark != end
+  (scale, _) = bare.text().lines()[size.1 - 2].cut('m')
+  expect marked.text().lines()[size.1 - 2].starts_with("{scale}m") and scale.contains("┤")
+
+  // It's in the burn's own cell if those are clear of it, and else just far enough to pass them.
+  radius = craft_radius / camera.meters_per_dot
+  from_craft = (path[0].position - craft.position).length() / camera.meters_per_dot
+  is_clear = from_craft > 1.5 * radius + 6.0 and burn != end and burn.1 != size.1 - 2
+  moved = vec2(F64(2 * (mark.0 - burn.0)), F64(4 * (mark.1 - burn.1))).length()
+  expect moved <= if is_clear { 0.0 } else { 2.0 * radius + 14.0 }
+}
+
+// How many burns the marks stand for, at least. A + stands for ten or more.
+fn burns_marked(frame: Frame) -> Int {
+  glyphs_of(frame).values().sum(glyph => {
+    Glyph { char, style } = glyph
+    if style != palette.burn { 0 } else if char == '◆' { 1 } else { char.to_digit(10) else 10 }
+  })
+}
+
+test "the map shows each thing where it is" {
+  flight = flight_from(Craft { position: vec2(60.0, 0.0) })
+  expect glyph_at(flight, vec2(-24.0, 0.0))?.style == palette.port
+  expect glyph_at(flight, vec2(0.0, 0.0))?.char == '⣿'
+  expect glyph_at(flight, vec2(14.0, 18.0))?.style == palette.panel
+  expect glyph_at(flight, vec2(29.0, 0.0))?.style == palette.visitor
+  expect glyph_at(flight, vec2(60.0, 0.0))?.style == palette.craft
+  expect glyph_at(flight, vec2(45.0, 0.0)) is none
+}
+
+test "a distant craft is an arrow that points the way it does" {
+  (heading, arrow) = each((0, '▶'), (900, '▲'), (2200, '◣'), (3500, '▶'))
+  start = Craft { position: vec2(-200.0, 0.0), heading }
+  expect glyph_at(flight_from(start), start.position)?.char == arrow
+}
+
 test "the forecast is dotted along its path, and marks a collision" {
   flight = flight_from(Craft { position: vec2(-60.0, 0.0), velocity: vec2(0.12, 0.0) })
   forecast = Forecast.of(flight)
   expect forecast.ending == :hit(:panel)
-  expect run_at(flight, forecast.path[forecast.seconds()].position).text == "✗"
+  expect glyph_at(flight, forecast.path[forecast.seconds()].position)?.char == '✗'
 
-  dotted = forecast.path.count(craft => run_at(flight, craft.position).style == palette.forecast)
+  (glyphs, camera) = (glyphs_of(map_of(flight)), camera_on(flight))
+  styles = forecast.path.map(craft => glyphs.get(camera.cell_at(craft.position))?.style)
+  dotted = styles.count(style => style == palette.forecast)
   expect dotted > forecast.path.size / 2
   expect expect_true_forecast(flight, 0) >= 15
 }
 
 test "a forecast that goes around a whole lap is dotted to its end, and isn't a solid line" {
   flight = flight_from(Craft { position: vec2(-200.0, 0.0), velocity: vec2(0.0, -0.03) })
-  camera = Camera.following(flight.craft.position, flight.mission.berth.face, cells, 0)
+  camera = camera_on(flight)
 
   // The loop is an ellipse of 105 by 53 m, so it's 255 m around.
   expected = 255.0 / (3.0 * camera.meters_per_dot)
   expect (F64(expect_true_forecast(flight, 0)) - expected).abs() <= 2.0
 }
-
-type Taps = Int where -20 <= it <= 20
 
 test "any forecast is dotted all along the path that's flown, and nowhere else" (
   ahead: Taps,
@@ -159,10 +197,10 @@ test "any forecast is dotted all along the path that's flown, and nowhere else" 
 }
 
 test "the end of a forecast has a tick for a docking and a cross for a bounce" {
-  (speed, symbol) = each((0.1, "✓"), (0.2, "✗"))
+  (speed, symbol) = each((0.1, '✓'), (0.2, '✗'))
   flight = flight_from(Craft { position: vec2(-34.0, 0.0), velocity: vec2(speed, 0.0) })
   places = places_ahead(flight)
-  expect run_at(flight, places[places.size - 1]).text == symbol
+  expect glyph_at(flight, places[places.size - 1])?.char == symbol
 }
 
 test "the plot has room for the whole approach, and marks its pulses" {
@@ -181,10 +219,7 @@ test "the plot has room for the whole approach, and marks its pulses" {
 
 test "an arrow points at a distant port" {
   flight = flight_from(Craft { position: vec2(-300.0, 0.0) })
-  var frame = Frame.new((60, 20))
-  draw_flight(edit frame, flight, Forecast.of(flight))
-  expect frame.runs()
-    .any(row => row.any(run => run.text.contains("→") and run.style == palette.port))
+  expect glyphs_of(map_of(flight)).values().has(Glyph { char: '→', style: palette.port })
 }
 
 test "the plot of any approach has the whole path that was flown, and nothing else" (
@@ -227,25 +262,12 @@ test "any plan is dotted all along the path that's flown, and nowhere else" (
   _ = expect_true_forecast(flight, zoom)
 }
 
-// The column and row of each cell that shows this symbol.
-fn cells_with(symbol: Char, flight: Flight, lead: Size = 0) -> List<(Int, Int)> {
-  var frame = Frame.new(cells), found = List<(Int, Int)>()
-  draw_flight(edit frame, flight, Forecast.of(flight, lead), lead: lead)
-  for row, line in frame.text().lines() {
-    for column, char in line.char_list() {
-      if char == symbol { found.push((column, row)) }
-    }
-  }
-
-  found
-}
-
 test "each burn that will be reached is marked where it fires" {
   var flight = flight_from(Craft { position: vec2(-200.0, 0.0), velocity: vec2(0.0, -0.05) })
   for _ in 0..100 { flight.step() }
   for second in [600, 1500, 2400] { flight.plan.put(second, Burn { up: 1 }) }
-  camera = Camera.following(flight.craft.position, flight.mission.berth.face, cells, 0)
-  marks = cells_with('◆', flight)
+  camera = camera_on(flight)
+  marks = cells_with('◆', map_of(flight))
 
   for _ in 0..3000 { flight.step() }
   expect marks.size == 3
@@ -258,29 +280,30 @@ test "a burn's mark hides neither the craft nor the ending, and one that's too l
   flight.plan.put(1450, Burn { ahead: -1 })
   flight.plan.put(4570, Burn { ahead: 3 })
   flight.plan.put(5442, Burn { turn_left: 1 })  // It docks at this second.
-  expect cells_with('◆', flight).size == 1
+  expect cells_with('◆', map_of(flight)).size == 1
 
   flight.plan.put(5441, Burn { turn_left: 1 })
-  ([craft], [end]) = (cells_with('▶', flight), cells_with('✓', flight)) else panic("one is hidden")
-  expect cells_with('◆', flight).has((end.0, end.1 - 1))
-  expect cells_with('2', flight).has((craft.0, craft.1 - 1))  // The first two are that close.
+  ([craft], [end]) =
+    (cells_with('▶', map_of(flight)), cells_with('✓', map_of(flight))) else panic("one is hidden")
+  expect cells_with('◆', map_of(flight)).has((end.0, end.1 - 1))
+
+  // The first two are that close.
+  expect cells_with('2', map_of(flight)).has((craft.0, craft.1 - 1))
 }
 
 test "burns in one cell are marked by how many they are" {
-  (burns, symbol) = each((1, "◆"), (2, "2"), (9, "9"), (10, "+"))
-  var flight = Flight.new(missions.all[1]), frame = Frame.new(cells)
+  (burns, symbol) = each((1, '◆'), (2, '2'), (9, '9'), (10, '+'))
+  var flight = Flight.new(missions.all[1])
   for second in 0..burns { flight.plan.put(second, Burn { turn_left: 1 }) }
-  draw_flight(edit frame, flight, Forecast.of(flight))
-  marks = frame.runs().flat_map(row => row.filter(run => run.style == palette.burn))
-  expect marks.map(run => run.text) == [symbol]
+  marks = glyphs_of(map_of(flight)).values().filter(glyph => glyph.style == palette.burn)
+  expect marks.map(glyph => glyph.char) == [symbol]
 }
 
 test "a burn's mark leaves all of a craft that's seen from close up" {
   var flight = flight_from(Craft { position: vec2(-30.0, 0.0) })
-  var bare = Frame.new(cells), marked = Frame.new(cells)
-  draw_flight(edit bare, flight, Forecast.of(flight))
+  bare = map_of(flight)
   flight.plan.put(0, Burn { turn_left: 1 })
-  draw_flight(edit marked, flight, Forecast.of(flight))
+  marked = map_of(flight)
   expect marked.text().count("◆") == 1 and Picture.of(bare, palette.craft).dots.size > 20
   expect Picture.of(marked, palette.craft).dots == Picture.of(bare, palette.craft).dots
 }
@@ -289,60 +312,11 @@ test "the craft is drawn where it will be at the cursor, and pointing as it will
   var flight = Flight.new(missions.all[1])
   flight.plan.put(0, Burn { up: -3, turn_left: 1 })
   (lead, arrow) = each((0, '▶'), (450, '▲'), (900, '◀'), (6750, '▼'))
-  found = cells_with(arrow, flight, lead)
+  found = cells_with(arrow, map_of(flight, lead))
 
   for _ in 0..lead { flight.step() }
-  camera = Camera.following(flight.craft.position, flight.mission.berth.face, cells, 0)
+  camera = camera_on(flight)
   expect found == [camera.cell_at(flight.craft.position)]
-}
-
-// From the map on the smallest terminal up.
-type Columns = Size where 45 <= it <= 100
-type Rows = Size where 11 <= it <= 40
-
-// The character and the style of each cell that isn't blank, by its column and row.
-fn cells_of(frame: Frame) -> Map<(Int, Int), (Char, Style)> {
-  var found = Map<(Int, Int), (Char, Style)>()
-  for row, runs in frame.runs() {
-    var column = 0
-    for run in runs {
-      for char in run.text.chars {
-        if char != ' ' { found[(column, row)] = (char, run.style) }
-        column += 1
-      }
-    }
-  }
-
-  found
-}
-
-// Draws a forecast that goes from the craft to one cell, has a burn there, and ends in another.
-fn expect_marked(craft: Craft, size: (Size, Size), zoom: Zoom, burn: (Int, Int), end: (Int, Int)) {
-  var flight = flight_from(craft), bare = Frame.new(size), marked = Frame.new(size)
-  camera = Camera.following(craft.position, flight.mission.berth.face, size, zoom)
-  path =
-    [burn, end].map(((column, row)) => Craft { position: camera.place_at(2 * column, 4 * row) })
-  forecast = Forecast { path: [craft] + path, ending: :hit(:panel) }
-  draw_flight(edit bare, flight, forecast, zoom)
-  flight.plan.put(1, Burn { up: 1 })
-  draw_flight(edit marked, flight, forecast, zoom)
-
-  // The mark is the only change, and takes nothing from the craft, the ending or the scale.
-  (before, after) = (cells_of(bare), cells_of(marked))
-  changes = after.entry_list().filter(cell => before.get(cell.key) != cell.value)
-  expect changes.map(cell => cell.value.0) == ['◆']
-  expect before.all((cell, _) => after.has(cell))
-  mark = changes[0].key
-  expect before.get(mark)?.1 != palette.craft and mark != end
-  (scale, _) = bare.text().lines()[size.1 - 2].cut('m')
-  expect marked.text().lines()[size.1 - 2].starts_with("{scale}m") and scale.contains("┤")
-
-  // It's in the burn's own cell if those are clear of it, and else just far enough to pass them.
-  radius = craft_radius / camera.meters_per_dot
-  from_craft = (path[0].position - craft.position).length() / camera.meters_per_dot
-  is_clear = from_craft > 1.5 * radius + 6.0 and burn != end and burn.1 != size.1 - 2
-  moved = vec2(F64(2 * (mark.0 - burn.0)), F64(4 * (mark.1 - burn.1))).length()
-  expect moved <= if is_clear { 0.0 } else { 2.0 * radius + 14.0 }
 }
 
 test "a burn anywhere in the map is marked close by, at any zoom and size" (
@@ -367,13 +341,6 @@ test "a burn under a craft that fills the map is marked, whatever the map's shap
       expect_marked(craft, size, 4, (column, row), (column, row))
     }
   }
-}
-
-// How many burns the marks stand for, at least. A + stands for ten or more.
-fn burns_marked(frame: Frame) -> Int {
-  cells_of(frame).values().sum(((char, style)) => {
-    if style != palette.burn { 0 } else if char == '◆' { 1 } else { char.to_digit(10) else 10 }
-  })
 }
 
 test "every burn that's flown within the map's view is counted in a mark" (

@@ -1,8 +1,10 @@
 // A Session runs the view with no terminal.
 import extra/term_ui as ui
 import extra/tui { Event, Frame }
+import ./dots { Cell }
 import ./flights { Firing, first_docking, flown_by_hand, signed_taps, solutions }
 import ./forecast { Forecast }
+import ./frames { Glyph, glyphs_of, squeezed }
 import ./instruments
 import ./map
 import ./missions
@@ -36,9 +38,7 @@ fn Game.frame(edit self) -> Frame {
 }
 
 // Any run of spaces on the screen counts as one.
-fn Game.shows(edit self, text: Str) -> Bool {
-  @frame().text().words().list().join(" ").contains(text)
-}
+fn Game.shows(edit self, text: Str) -> Bool { squeezed(@frame().text()).contains(text) }
 
 fn Game.press(edit self, keys: Str) {
   @session.send_keys(keys)
@@ -165,7 +165,7 @@ test "each pulse at the port adds exactly 1.0 to the closing speed" {
     // The forecast's closing speed, if it has one, is further down.
     now = game.frame().text().lines().first_where(line => line.contains("Closing"))
       else panic("it has no closing speed")
-    expect now.words().list().join(" ").ends_with("{mark} Closing cm/s {taps}.0 12.0")
+    expect squeezed(now).ends_with("{mark} Closing cm/s {taps}.0 12.0")
   }
 }
 
@@ -232,9 +232,7 @@ fn Game.panel_from(edit self, heading: Str) -> List<Text> {
   var lines = List<Text>()
   for line in @frame().text().lines() {
     (_, some(panel)) = line.cut_text("│") else continue
-    if panel.contains(heading) or not lines.is_empty() {
-      lines.push(panel.words().list().join(" "))
-    }
+    if panel.contains(heading) or not lines.is_empty() { lines.push(squeezed(panel)) }
   }
 
   lines
@@ -687,7 +685,7 @@ fn Game.planning(mission: Int, burns: [Firing]) -> Game {
 }
 
 fn Game.expect_shown(edit self, texts: [Str]) {
-  screen = @frame().text().words().list().join(" ")
+  screen = squeezed(@frame().text())
   for text in texts { expect screen.contains(text) }
 }
 
@@ -1119,24 +1117,10 @@ test "a skip leaves the panel and the craft on the map as the planner showed the
   index = each(0..missions.all.size)
   var game = Game.planning(index + 1, solutions[index])
   game.press(each("", ".", "<"))  // at the last burn, just after it, and before it
-  (panel, craft) = (game.panel_from("AT ").first_items(9), game.craft_cells())
+  (panel, craft) = (game.panel_from("AT ").first_items(9), game.craft_glyphs())
   game.press("\r")
   expect game.panel_from("AT ").first_items(9) == panel
-  expect game.craft_cells() == craft and not craft.is_empty()
-}
-
-// The row, the column and the text of each piece of the craft on the map.
-fn Game.craft_cells(edit self) -> List<(Int, Int, Text)> {
-  var cells = List<(Int, Int, Text)>()
-  for row, runs in @frame().runs().first_items(20) {  // The advice below has the same color.
-    var column = 0
-    for run in runs {
-      if run.style == palette.craft { cells.push((row, column, run.text)) }
-      column += run.text.char_count()
-    }
-  }
-
-  cells
+  expect game.craft_glyphs() == craft and not craft.is_empty()
 }
 
 test "the smallest terminal shows all of the planner's keys, before a skip and after it" {
@@ -1354,6 +1338,11 @@ fn Game.map_lines(edit self) -> List<Text> {
   lines = @frame().text().lines().map(line => "{line.cut_text("│").0}")
   end = lines.find_where(line => line.contains(" planned")) else panic("it isn't flying")
   copy lines[1..end]
+}
+
+// The craft on the map. The advice, which is below row 20, has the same color.
+fn Game.craft_glyphs(edit self) -> Map<Cell, Glyph> {
+  glyphs_of(@frame()).filter(((_, row), glyph) => row < 20 and glyph.style == palette.craft)
 }
 
 fn Game.marks(edit self) -> Int { @map_lines().sum(line => line.count("◆")) }
