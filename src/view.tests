@@ -1,96 +1,13 @@
-// A Session runs the view with no terminal.
-import extra/term_ui as ui
 import extra/tui { Event, Frame }
-import ./dots { Cell }
 import ./flights { Firing, first_docking, flown_by_hand, signed_taps, solutions }
 import ./forecast { Forecast }
 import ./frames { Glyph, glyphs_of, squeezed }
+import ./game { Game, backspace, down, esc, key_of, left, right, up }
 import ./instruments
 import ./map
 import ./missions
 import ./orbit { Thruster }
-import ./palette
 import ./units
-
-const up = "\x1b[A"
-const down = "\x1b[B"
-const right = "\x1b[C"
-const left = "\x1b[D"
-const esc = "\x1b"
-
-type Game { app: App, session: ui.Session }
-
-fn Game.new(size: (Int, Int) = (80, 24)) -> Game {
-  var game = Game { app: App.new(), session: ui.Session.new(size) }
-  _ = game.frame()
-  game
-}
-
-// At the start of a mission, by its number on the screen.
-fn Game.flying(mission: Int = 1) -> Game {
-  var game = Game.new()
-  game.press(down.repeat(mission - 1) + "\r")
-  game
-}
-
-fn Game.frame(edit self) -> Frame {
-  @session.render((edit provider) => with ui.View = edit provider { show(edit @app) })
-}
-
-// Any run of spaces on the screen counts as one.
-fn Game.shows(edit self, text: Str) -> Bool { squeezed(@frame().text()).contains(text) }
-
-fn Game.press(edit self, keys: Str) {
-  @session.send_keys(keys)
-  _ = @frame()
-}
-
-fn Game.wait(edit self, time: Duration) {
-  for _ in 0..time.ms() / 50 {
-    @session.advance(50ms)
-    _ = @frame()
-  }
-}
-
-// Runs the clock at its fastest until the mission is over.
-fn Game.coast_to_end(edit self) {
-  @press("+++ ")
-  while not @shows("Your approach") { @wait(500ms) }
-}
-
-// Waits out the closing screen's first second, and then presses a key.
-fn Game.leave_plot(edit self, key: Str = "\r") {
-  @wait(1050ms)
-  @press(key)
-}
-
-fn Game.flight(self) -> Flight { @app.attempt?.flight else panic("it isn't flying") }
-
-table key_of(thruster: Thruster) -> Str {
-  :ahead      => right
-  :back       => left
-  :up         => up
-  :down       => down
-  :turn_left  => "a"
-  :turn_right => "d"
-}
-
-// Runs a paused clock, and pauses it again at exactly this second. A tick is at most ten seconds at
-// the fastest speed, and at most one after three presses of -.
-fn Game.coast_to(edit self, second: Int) {
-  @press("++++++ ")
-  while @flight().seconds + 10 <= second and @flight().ending is none { @wait(50ms) }
-  @press("---")
-  while @flight().seconds < second and @flight().ending is none { @wait(50ms) }
-  @press(" ")
-}
-
-fn Game.fly(edit self, burns: [Firing]) {
-  for (second, thruster, pulses) in burns {
-    @coast_to(second)
-    @press(key_of(thruster).repeat(pulses))
-  }
-}
 
 test "each thruster key fires its own pulse" {
   var game = Game.flying()
@@ -225,17 +142,6 @@ test "the forecast says in words what coasting comes to" {
   var game = Game.flying()
   game.press(keys)
   expect game.shows(outlook)
-}
-
-// The lines of the panel on the right, from the one with this heading on.
-fn Game.panel_from(edit self, heading: Str) -> List<Text> {
-  var lines = List<Text>()
-  for line in @frame().text().lines() {
-    (_, some(panel)) = line.cut_text("│") else continue
-    if panel.contains(heading) or not lines.is_empty() { lines.push(squeezed(panel)) }
-  }
-
-  lines
 }
 
 test "a flight ends when and how the forecast's words say" {
@@ -462,12 +368,6 @@ test "late taps leave the plot alone, and r starts afresh" {
   expect game.shows("FUEL LEFT 80 of 80") and game.shows("PAUSED 0:00 ×20")
 }
 
-// Runs the clock at its fastest, and stops at the very tick that ends the mission.
-fn Game.coast_to_last_tick(edit self) {
-  @press("+++ ")
-  while @flight().ending is none { @wait(50ms) }
-}
-
 test "a q that comes just too late to give up still shows the plot" {
   var game = Game.flying()
   game.press(right.repeat(12))
@@ -569,11 +469,6 @@ test "every mission can be won through the keys, with a star" {
   expect game.app.best.size == 1 and game.app.selected == min(index + 1, missions.all.size - 1)
 }
 
-fn Game.win_first_mission(edit self, wasted_pairs: Int) {
-  @press(right.repeat(9) + down.repeat(4) + "ad".repeat(wasted_pairs))
-  @coast_to_end()
-}
-
 test "a win moves on to the next mission, and the list keeps the least fuel" {
   var game = Game.flying()
   game.win_first_mission(2)
@@ -660,33 +555,6 @@ test "no keys or sizes break the game" (mission: u8, plays: List<Play>) {
 
   game.session.resize((80, 24))
   expect game.shows("FUEL LEFT") or game.shows("Fuel spent") or game.shows("Choose a mission")
-}
-
-const backspace = "\x7f"
-
-// Moves the open planner's cursor to this second.
-fn Game.move_cursor_to(edit self, second: Int) {
-  planner = @app.attempt?.planner else panic("the planner isn't open")
-  apart = second - planner.cursor(@flight())
-  (by_minute, by_second) = if apart > 0 { (">", ".") } else { ("<", ",") }
-  @press(by_minute.repeat(apart.abs() / 60) + by_second.repeat(apart.abs() % 60))
-}
-
-// At the start of a mission, with these burns planned and the cursor on the last.
-fn Game.planning(mission: Int, burns: [Firing]) -> Game {
-  var game = Game.flying(mission)
-  game.press("p")
-  for (second, thruster, pulses) in burns {
-    game.move_cursor_to(second)
-    game.press(key_of(thruster).repeat(pulses))
-  }
-
-  game
-}
-
-fn Game.expect_shown(edit self, texts: [Str]) {
-  screen = squeezed(@frame().text())
-  for text in texts { expect screen.contains(text) }
 }
 
 test "p opens the planner and pauses, p or Esc closes it, and Space closes it and flies" {
@@ -1180,14 +1048,6 @@ test "no key that was meant for the planner changes the closing screen that a sk
   expect game.shows("The last stretch 13 ★ 13")
 }
 
-// Presses a key after this long, and expects the closing screen to stay up with this verdict.
-fn Game.expect_ignored(edit self, key: Str, after: Duration, verdict: Str) {
-  @session.advance(after)
-  _ = @frame()
-  @press(key)
-  expect @shows("Your approach") and @shows(verdict) and not @session.has_quit()
-}
-
 test "an Enter that's held after it skips to a docking leaves the plot up" {
   var game = Game.flying()
   game.press("{right.repeat(9)}{down.repeat(4)}p>>>>>>>\r")
@@ -1232,14 +1092,6 @@ const endings: List<(Text, Text, Text)> = [
   ("{up.repeat(80)}p{">".repeat(30)}", "\r", "LOST"),
   ("{right.repeat(60)}p{".".repeat(57)}\r", " ", "BOUNCED OFF"),
 ]
-
-// Stops at the very moment at which the closing screen comes up.
-fn Game.ended_by(keys: Str) -> Game {
-  var game = Game.flying()
-  game.press(keys)
-  while game.flight().ending is none { game.wait(50ms) }
-  game
-}
 
 // In milliseconds.
 type FirstRepeat = Int where 0 <= it <= 1000
@@ -1332,20 +1184,6 @@ test "a key that's held while the terminal is too small is still held when the p
   game.press("q")
   expect game.session.has_quit()
 }
-
-// The map is to the left of the panel, between the title and the count of the plan's pulses.
-fn Game.map_lines(edit self) -> List<Text> {
-  lines = @frame().text().lines().map(line => "{line.cut_text("│").0}")
-  end = lines.find_where(line => line.contains(" planned")) else panic("it isn't flying")
-  copy lines[1..end]
-}
-
-// The craft on the map. The advice, which is below row 20, has the same color.
-fn Game.craft_glyphs(edit self) -> Map<Cell, Glyph> {
-  glyphs_of(@frame()).filter(((_, row), glyph) => row < 20 and glyph.style == palette.craft)
-}
-
-fn Game.marks(edit self) -> Int { @map_lines().sum(line => line.count("◆")) }
 
 test "a burn beside the port keeps its mark at every zoom" {
   var game = Game.flying()

@@ -1,0 +1,176 @@
+// Helpers for the tests that play the game through its keys, and read its screen. A Session runs
+// the view with no terminal.
+import extra/term_ui as ui
+import extra/tui { Frame }
+import ./app { App }
+import ./dots { Cell }
+import ./flight { Flight }
+import ./flights { Firing }
+import ./frames { Glyph, glyphs_of, squeezed }
+import ./orbit { Thruster }
+import ./palette
+import ./view
+
+pub const up = "\x1b[A"
+pub const down = "\x1b[B"
+pub const right = "\x1b[C"
+pub const left = "\x1b[D"
+pub const esc = "\x1b"
+pub const backspace = "\x7f"
+
+pub table key_of(thruster: Thruster) -> Str {
+  :ahead      => right
+  :back       => left
+  :up         => up
+  :down       => down
+  :turn_left  => "a"
+  :turn_right => "d"
+}
+
+pub data Game { app: App, session: ui.Session }
+
+// Starting a game
+
+pub fn Game.new(size: (Int, Int) = (80, 24)) -> Game {
+  var game = Game { app: App.new(), session: ui.Session.new(size) }
+  _ = game.frame()
+  game
+}
+
+// At the start of a mission, by its number on the screen.
+pub fn Game.flying(mission: Int = 1) -> Game {
+  var game = Game.new()
+  game.press(down.repeat(mission - 1) + "\r")
+  game
+}
+
+// At the start of a mission, with these burns planned and the cursor on the last.
+pub fn Game.planning(mission: Int, burns: [Firing]) -> Game {
+  var game = Game.flying(mission)
+  game.press("p")
+  for (second, thruster, pulses) in burns {
+    game.move_cursor_to(second)
+    game.press(key_of(thruster).repeat(pulses))
+  }
+
+  game
+}
+
+// Stops at the very moment at which the closing screen comes up.
+pub fn Game.ended_by(keys: Str) -> Game {
+  var game = Game.flying()
+  game.press(keys)
+  while game.flight().ending is none { game.wait(50ms) }
+  game
+}
+
+// Playing
+
+pub fn Game.press(edit self, keys: Str) {
+  @session.send_keys(keys)
+  _ = @frame()
+}
+
+pub fn Game.wait(edit self, time: Duration) {
+  for _ in 0..time.ms() / 50 {
+    @session.advance(50ms)
+    _ = @frame()
+  }
+}
+
+// Runs a paused clock, and pauses it again at exactly this second. A tick is at most ten seconds at
+// the fastest speed, and at most one after three presses of -.
+pub fn Game.coast_to(edit self, second: Int) {
+  @press("++++++ ")
+  while @flight().seconds + 10 <= second and @flight().ending is none { @wait(50ms) }
+  @press("---")
+  while @flight().seconds < second and @flight().ending is none { @wait(50ms) }
+  @press(" ")
+}
+
+// Runs the clock at its fastest until the mission is over.
+pub fn Game.coast_to_end(edit self) {
+  @press("+++ ")
+  while not @shows("Your approach") { @wait(500ms) }
+}
+
+// Runs the clock at its fastest, and stops at the very tick that ends the mission.
+pub fn Game.coast_to_last_tick(edit self) {
+  @press("+++ ")
+  while @flight().ending is none { @wait(50ms) }
+}
+
+pub fn Game.fly(edit self, burns: [Firing]) {
+  for (second, thruster, pulses) in burns {
+    @coast_to(second)
+    @press(key_of(thruster).repeat(pulses))
+  }
+}
+
+// Moves the open planner's cursor to this second.
+pub fn Game.move_cursor_to(edit self, second: Int) {
+  planner = @app.attempt?.planner else panic("the planner isn't open")
+  apart = second - planner.cursor(@flight())
+  (by_minute, by_second) = if apart > 0 { (">", ".") } else { ("<", ",") }
+  @press(by_minute.repeat(apart.abs() / 60) + by_second.repeat(apart.abs() % 60))
+}
+
+pub fn Game.win_first_mission(edit self, wasted_pairs: Int) {
+  @press(right.repeat(9) + down.repeat(4) + "ad".repeat(wasted_pairs))
+  @coast_to_end()
+}
+
+// Waits out the closing screen's first second, and then presses a key.
+pub fn Game.leave_plot(edit self, key: Str = "\r") {
+  @wait(1050ms)
+  @press(key)
+}
+
+// Looking
+
+pub fn Game.flight(self) -> Flight { @app.attempt?.flight else panic("it isn't flying") }
+
+pub fn Game.frame(edit self) -> Frame {
+  @session.render((edit provider) => with ui.View = edit provider { view.show(edit @app) })
+}
+
+// Any run of spaces on the screen counts as one.
+pub fn Game.shows(edit self, text: Str) -> Bool { squeezed(@frame().text()).contains(text) }
+
+pub fn Game.expect_shown(edit self, texts: [Str]) {
+  screen = squeezed(@frame().text())
+  for text in texts { expect screen.contains(text) }
+}
+
+// Presses a key after this long, and expects the closing screen to stay up with this verdict.
+pub fn Game.expect_ignored(edit self, key: Str, after: Duration, verdict: Str) {
+  @session.advance(after)
+  _ = @frame()
+  @press(key)
+  expect @shows("Your approach") and @shows(verdict) and not @session.has_quit()
+}
+
+// The lines of the panel on the right, from the one with this heading on.
+pub fn Game.panel_from(edit self, heading: Str) -> List<Text> {
+  var lines = List<Text>()
+  for line in @frame().text().lines() {
+    (_, some(panel)) = line.cut_text("│") else continue
+    if panel.contains(heading) or not lines.is_empty() { lines.push(squeezed(panel)) }
+  }
+
+  lines
+}
+
+// The map is to the left of the panel, between the title and the count of the plan's pulses.
+pub fn Game.map_lines(edit self) -> List<Text> {
+  lines = @frame().text().lines().map(line => "{line.cut_text("│").0}")
+  end = lines.find_where(line => line.contains(" planned")) else panic("it isn't flying")
+  copy lines[1..end]
+}
+
+pub fn Game.marks(edit self) -> Int { @map_lines().sum(line => line.count("◆")) }
+
+// The craft on the map. The advice, which is below row 20, has the same color.
+pub fn Game.craft_glyphs(edit self) -> Map<Cell, Glyph> {
+  glyphs_of(@frame()).filter(((_, row), glyph) => row < 20 and glyph.style == palette.craft)
+}
