@@ -5,7 +5,7 @@ import extra/tui { Frame }
 import ./app { App }
 import ./dots { Cell }
 import ./flight { Flight }
-import ./flights { Firing }
+import ./flights { Firing, first_docking }
 import ./frames { Glyph, glyphs_of, squeezed }
 import ./orbit { Thruster }
 import ./palette
@@ -26,6 +26,12 @@ pub table key_of(thruster: Thruster) -> Str {
   :turn_left  => "a"
   :turn_right => "d"
 }
+
+// The keys of the first mission's docking, which is →9 ↓4.
+pub const docking_keys: Text =
+  first_docking().map(((_, thruster, pulses)) => key_of(thruster).repeat(pulses)).join("")
+
+pub const smallest_terminal = (76, 22)
 
 pub data Game { app: App, session: ui.Session }
 
@@ -56,11 +62,11 @@ pub fn Game.planning(mission: Int, burns: [Firing]) -> Game {
   game
 }
 
-// Stops at the very moment at which the closing screen comes up.
+// The first mission, just as these keys have brought up its closing screen.
 pub fn Game.ended_by(keys: Str) -> Game {
   var game = Game.flying()
   game.press(keys)
-  while game.flight().ending is none { game.wait(50ms) }
+  game.wait_for_ending()
   game
 }
 
@@ -88,16 +94,16 @@ pub fn Game.coast_to(edit self, second: Int) {
   @press(" ")
 }
 
-// Runs the clock at its fastest until the mission is over.
-pub fn Game.coast_to_end(edit self) {
-  @press("+++ ")
-  while not @shows("Your approach") { @wait(500ms) }
+// Stops at the very tick that brings up the closing screen.
+fn Game.wait_for_ending(edit self) {
+  while @flight().ending is none { @wait(50ms) }
+  expect @shows("Your approach")
 }
 
-// Runs the clock at its fastest, and stops at the very tick that ends the mission.
-pub fn Game.coast_to_last_tick(edit self) {
+// Runs a paused clock at its fastest until the mission is over.
+pub fn Game.coast_to_end(edit self) {
   @press("+++ ")
-  while @flight().ending is none { @wait(50ms) }
+  @wait_for_ending()
 }
 
 pub fn Game.fly(edit self, burns: [Firing]) {
@@ -116,7 +122,7 @@ pub fn Game.move_cursor_to(edit self, second: Int) {
 }
 
 pub fn Game.win_first_mission(edit self, wasted_pairs: Int) {
-  @press(right.repeat(9) + down.repeat(4) + "ad".repeat(wasted_pairs))
+  @press(docking_keys + "ad".repeat(wasted_pairs))
   @coast_to_end()
 }
 
@@ -160,6 +166,14 @@ pub fn Game.panel_from(edit self, heading: Str) -> List<Text> {
 
   lines
 }
+
+// The readings at contact, whether they're foreseen or on the closing screen.
+pub fn Game.contact_readings(edit self) -> List<Text> {
+  copy @panel_from("AT CONTACT").first_items(4)
+}
+
+// What the panel says of a flight with no plan.
+pub fn Game.outlook(edit self) -> Text { @panel_from("IF YOU COAST").join(" ") }
 
 // The map is to the left of the panel, between the title and the count of the plan's pulses.
 pub fn Game.map_lines(edit self) -> List<Text> {

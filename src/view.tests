@@ -1,8 +1,10 @@
 import extra/tui { Event, Frame }
 import ./flights { Firing, first_docking, flown_by_hand, signed_taps, solutions }
 import ./forecast { Forecast }
-import ./frames { Glyph, glyphs_of, squeezed }
-import ./game { Game, backspace, down, esc, key_of, left, right, up }
+import ./frames { squeezed }
+import ./game {
+  Game, backspace, docking_keys, down, esc, key_of, left, right, smallest_terminal, up,
+}
 import ./instruments
 import ./map
 import ./missions
@@ -30,7 +32,7 @@ test "a flight waits for Space, and then runs at the speed on the screen" {
 
 test "- slows the clock at the first press, even once the port has slowed it" {
   var game = Game.flying()
-  game.press("{right.repeat(9)}{down.repeat(4)}+++ ")
+  game.press("{docking_keys}+++ ")
   while not game.shows("×10 ") { game.wait(50ms) }
   game.press("-")
   expect game.shows("×5 ")
@@ -136,7 +138,7 @@ test "the forecast says in words what coasting comes to" {
     (right.repeat(3), "You miss the port by"),
     (right.repeat(12), "You hit a solar panel"),
     (right.repeat(60), "You bounce off in"),
-    (right.repeat(9) + down.repeat(4), "You dock in"),
+    (docking_keys, "You dock in"),
     (left.repeat(30), "You drift out of radar"),
   )
   var game = Game.flying()
@@ -147,8 +149,8 @@ test "the forecast says in words what coasting comes to" {
 test "a flight ends when and how the forecast's words say" {
   var game = Game.flying()
   game.press(right.repeat(each(0, 3, 8, 9, 10, 12, 20, 33)) + down.repeat(each(0, 1, 4, 5, 7, 9)))
-  outlook = game.panel_from("IF YOU COAST").join(" ")
-  foreseen = game.panel_from("AT CONTACT").first_items(4).join(" ")
+  outlook = game.outlook()
+  foreseen = game.contact_readings()
   if not ["You dock", "You bounce", "You hit", "You drift"].any(words => outlook.contains(words)) {
     game.coast_to(92 * 60)
     expect game.shows("PAUSED 1:32:00")
@@ -170,7 +172,7 @@ test "a flight ends when and how the forecast's words say" {
   }
 
   expect said.any(((_, words)) => outlook.contains("{words} in {time}"))
-  expect game.panel_from("AT CONTACT").first_items(4).join(" ") == foreseen
+  expect game.contact_readings() == foreseen
 }
 
 type Taps = Int where -12 <= it <= 12
@@ -193,7 +195,7 @@ test "the nearest pass is as near and as soon as the forecast's words say" (
 
   if flight.ending is some(:docked(_) | :bounced(_) | :hit(_)) { return }
   least = gaps.min() else panic("it has the start at least")
-  outlook = game.panel_from("IF YOU COAST").join(" ")
+  outlook = game.outlook()
 
   // A closed loop ends where it began, to within the error of floats, so two seconds may tie.
   var true_words = List<Text>()
@@ -230,14 +232,14 @@ test "the map on the screen is that of the flight as it is, straight after a pul
 
 test "every ending shows the plot, the fuel spent and the speed at contact" {
   (keys, verdict, fuel, speed) = each(
-    (right.repeat(9) + down.repeat(4), "DOCKED", 13, "9.9 cm/s"),
+    (docking_keys, "DOCKED", 13, "9.9 cm/s"),
     (right.repeat(60), "BOUNCED OFF", 60, "60.1 cm/s"),
     (right.repeat(12), "COLLISION", 12, "12.6 cm/s"),
     (left.repeat(30), "LOST", 30, "no contact"),
     ("{up}q", "CALLED OFF", 1, "no contact"),
   )
   var game = Game.flying()
-  game.session.resize(each((80, 24), (least_columns, least_rows), (200, 60)))
+  game.session.resize(each((80, 24), smallest_terminal, (200, 60)))
   game.press(keys)
   game.coast_to_end()
   expect game.shows(verdict) and game.shows("Fuel spent {fuel} of 80") and not game.shows("…")
@@ -257,10 +259,7 @@ test "the speed at contact and the top speed round up, as the closing speed does
       ["COLLISION", "a solar panel", "6:21", "contact 12.6 cm/s", "up to 12.6 cm/s"],
     ),
     (right.repeat(60), ["BOUNCED OFF", "0:58", "60 of 80", "contact 60.1 cm/s", "up to 60.1 cm/s"]),
-    (
-      right.repeat(9) + down.repeat(4),
-      ["DOCKED", "5:54", "Offset m 1.14", "Closing cm/s 9.3", "contact 9.9 cm/s"],
-    ),
+    (docking_keys, ["DOCKED", "5:54", "Offset m 1.14", "Closing cm/s 9.3", "contact 9.9 cm/s"]),
   )
   var game = Game.flying()
   game.press(keys)
@@ -296,13 +295,13 @@ test "a bounce shows which limit was broken" {
 fn expect_ending(burns: [Firing], words: Str, second: Int, texts: [Str]) {
   var game = Game.flying()
   game.fly(burns)
-  outlook = game.panel_from("IF YOU COAST").join(" ")
-  foreseen = game.panel_from("AT CONTACT").first_items(4).join(" ")
+  outlook = game.outlook()
+  foreseen = game.contact_readings()
   expect outlook.contains("{words} in {units.clock(second - game.flight().seconds)}")
 
   game.coast_to_end()
   expect game.shows("Flight time {units.clock(second)}")
-  expect game.panel_from("AT CONTACT").first_items(4).join(" ") == foreseen
+  expect game.contact_readings() == foreseen
   for text in texts { expect game.shows(text) }
 }
 
@@ -323,11 +322,10 @@ test "a craft that touches the port a hair too fast bounces, though it's slowing
 }
 
 test "a spinning craft is judged by its angle as it touches the port" {
-  burns: List<Firing> = [(0, :ahead, 9), (0, :down, 4)]
   texts = ["DOCKED", "13 of 80", "Offset m 1.14", "Closing cm/s 9.3", "Speed at contact 9.9 cm/s"]
-  expect_ending(burns, "You dock", 354, texts)
+  expect_ending(first_docking(), "You dock", 354, texts)
 
-  spinning = burns + [(0, Thruster.turn_left, 61)]
+  spinning = first_docking() + [(0, Thruster.turn_left, 61)]
   expect_ending(spinning, "You bounce off", 354, ["BOUNCED OFF", "✗ Angle ° 10.2 10.0"])
 }
 
@@ -371,7 +369,7 @@ test "late taps leave the plot alone, and r starts afresh" {
 test "a q that comes just too late to give up still shows the plot" {
   var game = Game.flying()
   game.press(right.repeat(12))
-  game.coast_to_last_tick()
+  game.coast_to_end()
   game.wait(200ms)
   game.press("q")
   expect not game.session.has_quit() and game.shows("COLLISION")
@@ -380,11 +378,9 @@ test "a q that comes just too late to give up still shows the plot" {
 // Nobody can stop a finger at once, so any key that works in flight may land on the closing screen.
 test "no key that was meant for the flight changes the screen that interrupts it" {
   var game = Game.flying()
-  game.press(
-    each(right.repeat(9) + down.repeat(4), right.repeat(60), right.repeat(12), up.repeat(80))
-  )
+  game.press(each(docking_keys, right.repeat(60), right.repeat(12), up.repeat(80)))
   flight_keys = game.session.active_events() + [Event.key(:escape, :plain)]
-  game.coast_to_last_tick()
+  game.coast_to_end()
   plot = game.frame().text()
   for _ in 0..20 {
     for key in flight_keys {
@@ -402,7 +398,7 @@ test "a second after an ending, Enter and q are offered and work, and so does Es
   // The second attempt has to wait as long as the first.
   for keys in ["", "r"] {
     game.press(keys + right.repeat(60))
-    game.coast_to_last_tick()
+    game.coast_to_end()
     game.wait(950ms)
     expect game.shows("r try again")
       and not game.shows("enter missions")
@@ -518,16 +514,16 @@ test "a flight waits while the terminal is too small" {
 }
 
 test "the smallest terminal cuts nothing off, on any screen" {
-  var game = Game.new((least_columns, least_rows))
+  var game = Game.new(smallest_terminal)
   game.press(down.repeat(each(0..missions.all.size)))
-  for keys in ["", "\r", right.repeat(9) + down.repeat(4), left.repeat(80), "q"] {
+  for keys in ["", "\r", docking_keys, left.repeat(80), "q"] {
     game.press(keys)
     expect not game.shows("…")
   }
 }
 
 test "the smallest terminal shows the whole of a top speed that's over 1 m/s" {
-  var game = Game.new((least_columns, least_rows))
+  var game = Game.new(smallest_terminal)
   game.press("\r" + right.repeat(50) + up.repeat(30))
   game.coast_to_end()
   expect game.shows("Fuel spent over time Speed, up to 185.2 cm/s")
@@ -566,7 +562,7 @@ test "p opens the planner and pauses, p or Esc closes it, and Space closes it an
   game.wait(1s)
   game.expect_shown(["PAUSED 0:20", "1 planned, cursor at 1:20 ↑1", "p close", "tab next burn"])
 
-  key = each("p", "\x1b", " ")
+  key = each("p", esc, " ")
   game.press(key)
   game.wait(1s)
   game.expect_shown(["1 planned, next at 1:20 ↑1", "p plan", "WITH YOUR PLAN"])
@@ -660,7 +656,7 @@ test "a refusal leaves the warning about fuel, and both fit the smallest termina
     (80, 0, ["Refused", "Refused: no fuel for another pulse, with 80 left and 80 planned."]),
   )
   var game = Game.planning(1, [(60, :ahead, planned)])
-  game.session.resize((least_columns, least_rows))
+  game.session.resize(smallest_terminal)
   game.press("p{"ad".repeat(pairs)}p>>{right}")
   game.expect_shown(texts)
   expect game.shows(" {planned} planned, cursor at 2:00 (no burn)") and not game.shows("…")
@@ -673,7 +669,7 @@ test "whatever keys are pressed, the warning shows in full just while the plan i
   spent: Pulses,
   choices: [u8],
 ) {
-  var game = Game.new((least_columns, least_rows))
+  var game = Game.new(smallest_terminal)
   game.press("\r")
 
   // Nothing is drawn between these pulses, since a frame for each would make the test slow.
@@ -698,7 +694,7 @@ test "the cursor and the burns stay within three hours of now" {
   var game = Game.planning(1, [])
   game.press(",")
   expect game.shows("cursor at 0:00")
-  game.press(">".repeat(181) + right.repeat(9) + down.repeat(4) + "]")
+  game.press(">".repeat(181) + docking_keys + "]")
   game.expect_shown(["cursor at 3:00:00 →9 ↓4", "You dock in 3:05:54"])
   game.press("<a}")
   expect game.shows("14 planned, cursor at 2:59:00 a1")
@@ -776,7 +772,7 @@ test "the forecast looks past the cursor only while the planner is open" {
 test "a plan ends on the same closing screen as taps by hand, however the clock is run" {
   var planned = Game.planning(2, solutions[1]), by_hand = Game.flying(mission: 2)
   by_hand.fly(solutions[1])
-  by_hand.coast_to_last_tick()
+  by_hand.coast_to_end()
 
   // The keys to start with, and those to press after each real second.
   (start, interruptions) = each((" ", ""), ("+++ ", ""), ("+++ ", "-- p>p+ + p, "))
@@ -796,11 +792,11 @@ test "every mission can be won with a star by a plan alone" {
   index = each(0..missions.all.size)
   var game = Game.planning(index + 1, solutions[index])
   game.move_cursor_to(3600)  // The fourth docks more than a lap after its last burn.
-  foreseen = game.panel_from("AT CONTACT").first_items(4)
+  foreseen = game.contact_readings()
   game.coast_to_end()
   game.expect_shown(["DOCKED", "Par ★"])
   expect index != 3 or game.flight().seconds > 1170 + 92 * 60
-  expect game.panel_from("AT CONTACT").first_items(4) == foreseen
+  expect game.contact_readings() == foreseen
 }
 
 test "any plan flies as its pulses do by hand, through pauses and changes of speed" (
@@ -829,9 +825,9 @@ test "any plan flies as its pulses do by hand, through pauses and changes of spe
 test "the smallest terminal cuts nothing off with a plan, in the planner or out of it" {
   set_time_limit(120s)
   var game = Game.planning(each(1, 2), [])
-  game.session.resize((least_columns, least_rows))
+  game.session.resize(smallest_terminal)
   for keys in [
-    right.repeat(9) + down.repeat(4),
+    docking_keys,
     ">".repeat(6),
     backspace + "\t" + backspace + ">".repeat(180) + (left + up + "a").repeat(27),
     "p" + "ad".repeat(40),
@@ -884,8 +880,8 @@ test "Enter skips to the cursor, and the flight goes on to the same closing scre
   game.expect_shown(["PAUSED 1:16:10 ×20", "34 of 36", "3 planned, cursor at 1:16:10 →3"])
   game.expect_shown(["You dock in 14:32", "To the port 88.2 m"])
 
-  game.coast_to_last_tick()
-  waited.coast_to_last_tick()
+  game.coast_to_end()
+  waited.coast_to_end()
   game.expect_shown(["DOCKED", "Flight time 1:30:42", "Fuel spent 5 of 36", "Offset m 0.79"])
   expect game.frame().runs() == waited.frame().runs() and game.flight() == waited.flight()
 }
@@ -958,7 +954,7 @@ test "after a skip, the cursor can go three hours on from there" {
     game.expect_shown(["PAUSED {time}", "cursor at {time}"])
   }
 
-  game.press(right.repeat(9) + down.repeat(4))
+  game.press(docking_keys)
   expect game.shows("You dock in 5:54")
   game.coast_to_end()
   game.expect_shown(["DOCKED", "Flight time 6:05:54", "Fuel spent 13 of 80"])
@@ -993,8 +989,8 @@ test "a skip leaves the panel and the craft on the map as the planner showed the
 
 test "the smallest terminal shows all of the planner's keys, before a skip and after it" {
   var game = Game.planning(1, [])
-  game.session.resize((least_columns, least_rows))
-  for keys in [">".repeat(180) + right.repeat(9) + down.repeat(4), "\r"] {
+  game.session.resize(smallest_terminal)
+  for keys in [">".repeat(180) + docking_keys, "\r"] {
     game.press(keys)
     game.expect_shown([
       "tab next burn",
@@ -1008,7 +1004,7 @@ test "the smallest terminal shows all of the planner's keys, before a skip and a
 
 test "a skip to an ending, or past it, stops there and shows the same closing screen" {
   (keys, verdict, second) = each(
-    (right.repeat(9) + down.repeat(4), "DOCKED", 354),
+    (docking_keys, "DOCKED", 354),
     (right.repeat(60), "BOUNCED OFF", 58),
     (right.repeat(12), "COLLISION", 381),
     (right.repeat(18) + down.repeat(18), "LOST", 2658),
@@ -1021,7 +1017,7 @@ test "a skip to an ending, or past it, stops there and shows the same closing sc
   expect game.flight().plan.at(second).turn_left == 1
 
   waited.press(keys)
-  waited.coast_to_last_tick()
+  waited.coast_to_end()
   expect game.frame().runs() == waited.frame().runs()
 }
 
@@ -1050,7 +1046,7 @@ test "no key that was meant for the planner changes the closing screen that a sk
 
 test "an Enter that's held after it skips to a docking leaves the plot up" {
   var game = Game.flying()
-  game.press("{right.repeat(9)}{down.repeat(4)}p>>>>>>>\r")
+  game.press("{docking_keys}p>>>>>>>\r")
   game.expect_ignored("\r", 700ms, "DOCKED")
   for _ in 0..90 { game.expect_ignored("\r", 1s / 30, "Flight time 5:54") }
 
@@ -1072,8 +1068,8 @@ test "a q that's held after it gives up leaves the plot up" {
 
 test "Enter, Esc and q do nothing half a second after a docking, and Esc works a second later" {
   var game = Game.flying()
-  game.press(right.repeat(9) + down.repeat(4))
-  game.coast_to_last_tick()
+  game.press(docking_keys)
+  game.coast_to_end()
   game.wait(500ms)
   for key in ["\r", esc, "q"] { game.expect_ignored(key, 0s, "DOCKED") }
 
@@ -1086,7 +1082,7 @@ test "Enter, Esc and q do nothing half a second after a docking, and Esc works a
 const endings: List<(Text, Text, Text)> = [
   ("", "q", "CALLED OFF"),
   ("p", "q", "CALLED OFF"),
-  ("{right.repeat(9)}{down.repeat(4)}p>>>>>>>", "\r", "DOCKED"),
+  ("{docking_keys}p>>>>>>>", "\r", "DOCKED"),
   ("{right.repeat(60)}p>", "\r", "BOUNCED OFF"),
   ("{right.repeat(12)}p>>>>>>>", "\r", "COLLISION"),
   ("{up.repeat(80)}p{">".repeat(30)}", "\r", "LOST"),
@@ -1188,7 +1184,7 @@ test "a key that's held while the terminal is too small is still held when the p
 test "a burn beside the port keeps its mark at every zoom" {
   var game = Game.flying()
   game.session.resize(each((80, 24), (100, 30)))
-  game.press("{right.repeat(9)}{down.repeat(4)}p>>>>>{".".repeat(53)}{right}")
+  game.press("{docking_keys}p>>>>>{".".repeat(53)}{right}")
   expect game.marks() == 1
   for key in "zzzz[[[[[[".chars {
     game.press("{key}")

@@ -6,6 +6,9 @@ import settings
 import tasks
 import extra/tui
 
+// →9 ↓4, which docks in the first mission.
+const docking_keys: Text = "\x1b[C".repeat(9) + "\x1b[B".repeat(4)
+
 // Plays the program's output on `screen`, which is a terminal emulator, until that shows `text`.
 fn wait_for(terminal: net.Conn, edit screen: tui.Pane, text: Str) {
   while not screen.frame(0).text().contains(text) {
@@ -78,7 +81,7 @@ fn main() {
   wait_for(terminal, edit screen, "Choose a mission")
   terminal.add("\r".bytes)
   wait_for(terminal, edit screen, "PAUSED")
-  terminal.add(("\x1b[C".repeat(9) + "\x1b[B".repeat(4)).bytes)
+  terminal.add(docking_keys.bytes)
   wait_for(terminal, edit screen, "You dock in 5:54")
   terminal.add("+++ ".bytes)
   wait_for(terminal, edit screen, "DOCKED")
@@ -89,14 +92,14 @@ fn main() {
   time_longest_plan(terminal, edit screen)
   time_longest_skips(terminal, edit screen)
   hold_q(terminal, edit screen)
-  terminal.add(("p>" + "\x1b[C".repeat(9) + "\x1b[B".repeat(4)).bytes)
+  terminal.add(("p>" + docking_keys).bytes)
   wait_for(terminal, edit screen, "You dock in 6:54")
   terminal.add("+++ ".bytes)
   wait_for(terminal, edit screen, "DOCKED")
   wait_for(terminal, edit screen, "6:54")
 
   // The first Enter skips to the burn, the second to the docking, and the third comes too soon.
-  terminal.add(("rp>>" + "\x1b[C".repeat(9) + "\x1b[B".repeat(4) + "\r").bytes)
+  terminal.add(("rp>>" + docking_keys + "\r").bytes)
   wait_for(terminal, edit screen, "PAUSED  2:00")
   terminal.add(">>>>>>\r\r".bytes)
   wait_for(terminal, edit screen, "DOCKED")
