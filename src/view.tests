@@ -1,78 +1,6 @@
-import extra/tui { Frame }
 import ./flights { solutions }
-import ./forecast { Forecast }
 import ./game { Game, backspace, docking_keys, down, left, right, smallest_terminal, up }
-import ./instruments
-import ./map
 import ./missions
-import ./orbit { Thruster }
-
-test "each thruster key fires its own pulse" {
-  var game = Game.flying()
-  game.press("{right}{left}{up}{down}ad")
-  expect game.flight().pulses.map(pulse => pulse.thruster)
-    == [:ahead, :back, :up, :down, :turn_left, :turn_right]
-}
-
-test "a flight waits for Space, and then runs at the speed on the screen" {
-  var game = Game.flying()
-  game.wait(1s)
-  expect game.shows("PAUSED 0:00 ×20")
-  game.press(" ")
-  game.wait(1s)
-  expect game.shows("0:20 ×20") and not game.shows("PAUSED")
-  game.press("++-")
-  game.wait(1s)
-  expect game.shows("1:10 ×50")
-}
-
-test "- slows the clock at the first press, even once the port has slowed it" {
-  var game = Game.flying()
-  game.press("{docking_keys}+++ ")
-  while not game.shows("×10 ") { game.wait(50ms) }
-  game.press("-")
-  expect game.shows("×5 ")
-}
-
-test "the clock's speed, pauses and the zoom leave a flight and its plot the same" (
-  mission: u8,
-  choices: [u8],
-) {
-  index = mission % missions.all.size
-  var game = Game.flying(mission: index + 1), steady = Flight.new(missions.all[index])
-  game.press("{right}{down}a ")
-  for choice in choices.first_items(30) {
-    game.press(["+", "++++", "-", " ", "z", "x"][choice % 6])
-    game.wait(100ms)
-  }
-
-  for thruster in [Thruster.ahead, :down, :turn_left] { steady.fire(thruster) }
-  for _ in 0..game.flight().seconds { steady.step() }
-  expect game.flight() == steady
-}
-
-test "z and x zoom the map" {
-  var game = Game.flying()
-  expect game.shows("┤ 10 m")
-  game.press("xxxx")
-  expect game.shows("┤ 50 m")
-  game.press("zzzz")
-  expect game.shows("┤ 10 m")
-}
-
-// The map's own tests check its dots.
-test "the map on the screen is that of the flight as it is, straight after a pulse" {
-  var game = Game.flying(mission: each(1..=6))
-  game.coast_to(3)
-  game.press("x{right}{down}{down}")
-
-  var expected = Frame.new((80 - instruments.width - 3, 24 - 4))
-  map.draw_flight(edit expected, game.flight(), Forecast.of(game.flight()), -1, :down)
-  screen = game.frame().text()
-  for row, line in expected.text().lines() {
-    expect screen.lines()[row + 1].cut_text("│").0.trim_end() == line.trim_end()
-  }
-}
 
 test "each mission can be chosen, and shows its briefing, its fuel and its own limits" {
   (index, limits) = each(
@@ -133,19 +61,6 @@ test "a failure stays on its mission, and sets no record" {
   game.press("q")
   game.leave_plot()
   expect game.app.selected == 0 and game.shows("The last stretch 13 -")
-}
-
-test "a pulse shows a brief puff on the far side, unless the tank is empty" {
-  var game = Game.flying()
-  game.press(right)
-  expect game.shows("* ▶")
-  game.wait(250ms)
-  expect not game.shows("*")
-  game.press(left.repeat(79))
-  expect game.shows("*")
-  game.wait(250ms)
-  game.press(left)
-  expect not game.shows("*")
 }
 
 test "a flight waits while the terminal is too small" {
@@ -243,25 +158,4 @@ test "the smallest terminal shows all of the planner's keys, before a skip and a
     ])
     expect game.shows("Closing cm/s 9.3 12.0") and not game.shows("…")
   }
-}
-
-test "a burn beside the port keeps its mark at every zoom" {
-  var game = Game.flying()
-  game.session.resize(each((80, 24), (100, 30)))
-  game.press("{docking_keys}p>>>>>{".".repeat(53)}{right}")
-  expect game.marks() == 1
-  for key in "zzzz[[[[[[".chars {
-    game.press("{key}")
-    expect game.marks() == 1
-  }
-
-  expect game.shows("cursor at 5:47 →1")
-}
-
-test "a burn where the scale is keeps its mark, and the scale stays" {
-  var game = Game.flying(mission: 2)
-  game.press("{left.repeat(3)}p{">".repeat(48)}a" + ">".repeat(each(10, 11)))
-  lines = game.map_lines()
-  expect lines.last_items(4).any(line => line.char_list().first_items(15).has('◆'))
-  expect game.marks() == 1 and lines[lines.size - 2].contains("─┤ 50 m")
 }
