@@ -1,5 +1,11 @@
+// What holds on every screen. Each screen's own tests are in files of their own.
 import ./game { Game, backspace, docking_keys, down, left, right, smallest_terminal, up }
 import ./missions
+
+type Side = Size where it <= 130
+type Play = key(u8) | wait | linger | resize(Side, Side)
+
+// The terminal's size
 
 test "a flight waits while the terminal is too small" {
   var game = Game.flying()
@@ -22,6 +28,40 @@ test "the smallest terminal cuts nothing off, on any screen" {
   }
 }
 
+test "the smallest terminal cuts nothing off with a plan, in the planner or out of it" {
+  set_time_limit(120s)
+  var game = Game.planning(each(1, 2), [])
+  game.session.resize(smallest_terminal)
+  for keys in [
+    docking_keys,
+    ">".repeat(6),
+    backspace + "\t" + backspace + ">".repeat(180) + (left + up + "a").repeat(27),
+    "p" + "ad".repeat(40),
+    "p",
+  ] {
+    game.press(keys)
+    expect not game.shows("…")
+    game.press("p")
+    expect not game.shows("…") and game.shows("q give up")
+    game.press("p")
+  }
+}
+
+test "the smallest terminal shows all of the planner's keys, before a skip and after it" {
+  var game = Game.planning(1, [])
+  game.session.resize(smallest_terminal)
+  for keys in [">".repeat(180) + docking_keys, "\r"] {
+    game.press(keys)
+    game.expect_shown([
+      "tab next burn",
+      "backspace delete",
+      "enter skip to the cursor",
+      "q give up",
+    ])
+    expect game.shows("Closing cm/s 9.3 12.0") and not game.shows("…")
+  }
+}
+
 test "the smallest terminal shows the whole of a top speed that's over 1 m/s" {
   var game = Game.new(smallest_terminal)
   game.press("\r" + right.repeat(50) + up.repeat(30))
@@ -29,8 +69,7 @@ test "the smallest terminal shows the whole of a top speed that's over 1 m/s" {
   expect game.shows("Fuel spent over time Speed, up to 185.2 cm/s")
 }
 
-type Side = Size where it <= 130
-type Play = key(u8) | wait | linger | resize(Side, Side)
+// Any keys at all
 
 test "no keys or sizes break the game" (mission: u8, plays: List<Play>) {
   var game = Game.new()
@@ -53,25 +92,6 @@ test "no keys or sizes break the game" (mission: u8, plays: List<Play>) {
   expect game.shows("FUEL LEFT") or game.shows("Fuel spent") or game.shows("Choose a mission")
 }
 
-test "the smallest terminal cuts nothing off with a plan, in the planner or out of it" {
-  set_time_limit(120s)
-  var game = Game.planning(each(1, 2), [])
-  game.session.resize(smallest_terminal)
-  for keys in [
-    docking_keys,
-    ">".repeat(6),
-    backspace + "\t" + backspace + ">".repeat(180) + (left + up + "a").repeat(27),
-    "p" + "ad".repeat(40),
-    "p",
-  ] {
-    game.press(keys)
-    expect not game.shows("…")
-    game.press("p")
-    expect not game.shows("…") and game.shows("q give up")
-    game.press("p")
-  }
-}
-
 test "no keys break the planner" (mission: u8, choices: [u8]) {
   var game = Game.planning(mission % missions.all.size + 1, [(1, :ahead, 9), (3, :down, 4)])
   for choice in choices.first_items(20) {
@@ -81,19 +101,4 @@ test "no keys break the planner" (mission: u8, choices: [u8]) {
   }
 
   expect game.shows(" planned") or game.shows("Fuel spent") or game.shows("Choose a mission")
-}
-
-test "the smallest terminal shows all of the planner's keys, before a skip and after it" {
-  var game = Game.planning(1, [])
-  game.session.resize(smallest_terminal)
-  for keys in [">".repeat(180) + docking_keys, "\r"] {
-    game.press(keys)
-    game.expect_shown([
-      "tab next burn",
-      "backspace delete",
-      "enter skip to the cursor",
-      "q give up",
-    ])
-    expect game.shows("Closing cm/s 9.3 12.0") and not game.shows("…")
-  }
 }
