@@ -1,4 +1,4 @@
-// The keys in flight, and the map that they act on.
+// The keys in flight, the map that they act on, and the lines below it.
 import extra/tui { Frame }
 import ./game { Game, docking_keys, down, left, right, up }
 import ./missions
@@ -39,6 +39,24 @@ test "a flight waits for Space, and then runs at the speed on the screen" {
   expect game.shows("1:10 ×50")
 }
 
+test "= speeds the clock up as + does" {
+  var game = Game.flying()
+  for (presses, speed) in [("=", 50), ("===", 200), ("-", 100)] {
+    game.press(presses)
+    expect game.shows("PAUSED 0:00 ×{speed} ")
+  }
+}
+
+test "near the port, the screen says that the clock has slowed down just if it has" {
+  (presses, expected) =
+    each(("+++", "The clock has slowed down, since the port is near."), ("+", ""))
+  var game = Game.flying()
+  game.press("{docking_keys}p>>>\rp")
+  game.expect_shown(["PAUSED 3:00 ×20 ", "To the port 17.2 m"])
+  game.press("{presses} ")
+  expect game.shows("The last stretch 3:00 ×50 ") and game.advice() == expected
+}
+
 test "- slows the clock at the first press, even once the port has slowed it" {
   var game = Game.flying()
   game.press("{docking_keys}+++ ")
@@ -75,6 +93,23 @@ test "z and x zoom the map" {
   expect game.shows("┤ 10 m")
 }
 
+test "the zoom stops at each end, and a press past one doesn't count" {
+  (key, presses, scale, back) = each(("z", 4, "┤ 2 m", "x"), ("x", 8, "┤ 200 m", "z"))
+  var game = Game.flying(), one_short = Game.flying()
+  expect game.shows("┤ 10 m")
+  game.press(key.repeat(presses))
+  expect game.shows(scale)
+
+  at_end = game.frame().runs()
+  game.press(key)
+  expect game.frame().runs() == at_end
+
+  game.press(back)
+  one_short.press(key.repeat(presses - 1))
+  expect game.frame().runs() == one_short.frame().runs()
+  expect key == "x" or game.shows("┤ 5 m")
+}
+
 // The map's own tests check its dots.
 test "the map on the screen is that of the flight as it is, straight after a pulse" {
   var game = Game.flying(mission: each(1..=6))
@@ -108,4 +143,20 @@ test "a burn where the scale is keeps its mark, and the scale stays" {
   lines = game.map_lines()
   expect lines.last_items(4).any(line => line.char_list().first_items(15).has('◆'))
   expect game.marks() == 1 and lines[lines.size - 2].contains("─┤ 50 m")
+}
+
+// The briefing
+
+test "the briefing shows until the clock has moved, but not in the planner" {
+  briefing = "The port is dead ahead"
+  var game = Game.flying()
+  expect game.shows(briefing)
+  expect game.advice() == "Tap the thrusters to bend the dotted forecast. Space starts the clock."
+  game.press("p")
+  expect not game.shows(briefing)
+  expect game.advice() == "Planning is free. A burn fires as the clock leaves its second."
+  game.press("p")
+  expect game.shows(briefing)
+  game.press("p.\rp")
+  expect game.shows("PAUSED 0:01") and not game.shows(briefing)
 }

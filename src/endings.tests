@@ -40,6 +40,19 @@ test "every ending shows the plot, the fuel spent and the speed at contact" {
   expect game.frame().runs().any(row => row.any(run => run.text == "S"))
 }
 
+test "a collision with a visitor or the station is foreseen, and the closing screen names it" {
+  (mission, keys, minutes, thing, time, fuel, speed) = each(
+    (4, right.repeat(20) + down.repeat(5), 10, "a visitor", "4:22", "25 of 60", "20.7"),
+    (2, left.repeat(2), 90, "the station", "1:24:31", "2 of 36", "2.2"),
+  )
+  var game = Game.flying(mission)
+  game.press(keys)
+  expect game.outlook().contains("You hit {thing} in {time}")
+  game.press("p{">".repeat(minutes)}\r")
+  game.expect_shown(["COLLISION", "You hit {thing}.", "Fuel spent {fuel}"])
+  game.expect_shown(["Speed at contact {speed} cm/s", "Flight time {time}"])
+}
+
 test "a bounce shows which limit was broken" {
   var game = Game.flying()
   game.press(right.repeat(8) + down.repeat(4))

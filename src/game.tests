@@ -1,7 +1,7 @@
 // Helpers for the tests that play the game through its keys, and read its screen. A Session runs
 // the view with no terminal.
 import extra/term_ui as ui
-import extra/tui { Frame }
+import extra/tui { Frame, Style }
 import ./app { App }
 import ./dots { Cell }
 import ./flight { Flight }
@@ -174,6 +174,14 @@ pub fn Game.contact_readings(edit self) -> List<Text> {
 
 // What the panel says of a flight with no plan.
 pub fn Game.outlook(edit self) -> Text { @panel_from("IF YOU COAST").join(" ") }
+
+// The line above the list of keys.
+pub fn Game.advice(edit self) -> Text { squeezed(@frame().text().lines().last_items(2)[0]) }
+
+// The style of each filled cell of the fuel gauge.
+pub fn Game.gauge(edit self) -> List<Style> {
+  glyphs_of(@frame()).values().filter(glyph => glyph.char == '━').map(glyph => glyph.style)
+}
 
 // The map is to the left of the panel, between the title and the count of the plan's pulses.
 pub fn Game.map_lines(edit self) -> List<Text> {

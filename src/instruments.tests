@@ -16,6 +16,21 @@ test "the gauge drops by one for each key, even one that's held, until the tank 
   expect game.shows("The tank is empty")
 }
 
+test "the gauge has a filled cell for any fuel at all, and turns red at a fifth of the tank" {
+  var game = Game.flying()
+  for fuel in reverse 0..=80 {
+    gauge = game.gauge()
+    expect game.shows("FUEL LEFT {fuel} of 80")
+    for (level, cells) in [(80, 28), (40, 14), (1, 1), (0, 0)] {
+      if fuel == level { expect gauge.size == cells }
+    }
+
+    expect gauge.is_empty() == (fuel == 0)
+    expect gauge.all(style => style.color == if fuel >= 17 { :green } else { :red })
+    game.press(if fuel % 2 == 0 { "a" } else { "d" })
+  }
+}
+
 // The readings
 
 test "the instruments show the mission's limits, and which are met" {

@@ -1,6 +1,6 @@
 // Choosing a mission, and the records that the list keeps.
 import ./flights { solutions }
-import ./game { Game, down, up }
+import ./game { Game, down, esc, up }
 
 test "each mission can be chosen, and shows its briefing, its fuel and its own limits" {
   (index, limits) = each(
@@ -22,6 +22,18 @@ test "each mission can be chosen, and shows its briefing, its fuel and its own l
       line.contains(name) and line.trim_end().ends_with(" {limits[row]}")
     })
   }
+}
+
+test "Esc does nothing in the list, and the choice stops at each end" {
+  var game = Game.new()
+  start = game.frame().runs()
+  for key in [esc, up] {
+    game.press(key)
+    expect game.frame().runs() == start and not game.session.has_quit()
+  }
+
+  game.press(down.repeat(9) + "\r")
+  expect game.shows("On fumes PAUSED 0:00")
 }
 
 test "every mission can be won through the keys, with a star" {

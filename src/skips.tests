@@ -1,8 +1,8 @@
 // Skipping to the planner's cursor, through the keys.
 import ./flights { first_docking, solutions }
 import ./game { Game, backspace, docking_keys, down, left, right, up }
-import ./units
 import ./missions
+import ./units
 
 // Where a skip goes
 

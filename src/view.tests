@@ -7,6 +7,14 @@ type Play = key(u8) | wait | linger | resize(Side, Side)
 
 // The terminal's size
 
+test "no mission starts while the terminal is too small" {
+  var game = Game.new((75, 22))
+  expect game.shows("at least 76 by 22")
+  game.press("\r")
+  game.session.resize((80, 24))
+  expect game.shows("Choose a mission")
+}
+
 test "a flight waits while the terminal is too small" {
   var game = Game.flying()
   game.press(" ")
