@@ -2,7 +2,6 @@
 import ./camera { Zoom }
 import ./flight { Flight }
 import ./forecast { Forecast }
-import ./key_guard { KeyGuard }
 import ./missions
 import ./orbit { Thruster }
 import ./pace { Pace }
@@ -18,7 +17,6 @@ pub type Attempt {
   pub readonly zoom: Zoom = 0,
   pub readonly planner: Planner? = none,  // none while it's closed
   puff_left: Duration = 0s,
-  pub key_guard: KeyGuard? = none,  // none until the closing screen is up
 }
 
 pub fn Attempt.fire(edit self, thruster: Thruster) {

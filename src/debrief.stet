@@ -1,12 +1,12 @@
 // The screen at the end of a mission: a plot of the approach, the fuel spent and the speed at
-// contact. A key that was meant for the flight, or that's still down, can't dismiss it.
+// contact.
 import extra/term_ui as ui
-import extra/tui { Key, Run }
-import ./app { App, Attempt }
+import extra/tui { Run }
+import ./app { App }
 import ./chart
 import ./flight { Flight, Speed }
 import ./instruments { figure }
-import ./key_guard { KeyGuard }
+import ./key_guard { ExitKeys }
 import ./map
 import ./missions { Ending, radar_range }
 import ./palette
@@ -33,39 +33,16 @@ pub fn show(flight: Flight, ending: Ending) {
 }
 
 // Lists the keys that work now, and handles them.
-pub fn offer_keys(edit app: App) {
-  edit attempt = app.attempt else panic("a closing screen is that of an attempt")
-  key = exit_key(edit attempt)
-  if attempt.key_guard?.is_reaction_over() == true {
+pub fn offer_keys(edit app: App, exit_keys: ExitKeys) {
+  if exit_keys.are_offered {
     widgets.key_line([("enter", "missions"), ("r", "try again"), ("q", "quit")])
   } else {
     widgets.key_line([("r", "try again")])
   }
 
-  if key is some(:char('q')) { ui.quit() }
-  if key is some(:enter | :escape) { app.leave_attempt() }
+  if exit_keys.pressed is some(:char('q')) { ui.quit() }
+  if exit_keys.pressed is some(:enter | :escape) { app.leave_attempt() }
   if ui.is_pressed(:char('r')) { app.launch() }
-}
-
-// While this screen is hidden, a key that's held still has to be known for one when it comes back.
-pub fn watch_keys(edit app: App) {
-  edit attempt = app.attempt else return
-  if attempt.flight.ending is not none { _ = exit_key(edit attempt) }
-}
-
-// Enter, Esc or q, if it has just been pressed and the guard lets it through. The guard is told the
-// time outside any handler, which is safe because telling it again changes nothing.
-fn exit_key(edit attempt: Attempt) -> Key? {
-  now = ui.elapsed()
-  var guard = attempt.key_guard else KeyGuard.new(now), exit: Key? = none
-  guard.look(now)
-  for key in [Key.enter, :escape, :char('q')] {
-    if ui.is_pressed(key) and guard.press(key) { exit = key }
-  }
-
-  if guard.next_look() is some(time) { _ = ui.after("look at {time}", time - now) }
-  attempt.key_guard = guard
-  exit
 }
 
 fn report(flight: Flight, ending: Ending) {

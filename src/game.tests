@@ -2,7 +2,7 @@
 // the view with no terminal.
 import extra/term_ui as ui
 import extra/tui { Frame, Style }
-import ./app { App }
+import ./app { Attempt }
 import ./dots { Cell }
 import ./flight { Flight }
 import ./flights { Firing, first_docking }
@@ -33,12 +33,12 @@ pub const docking_keys: Text =
 
 pub const smallest_terminal = (76, 22)
 
-pub data Game { app: App, session: ui.Session }
+pub data Game { state: view.State, session: ui.Session }
 
 // Starting a game
 
 pub fn Game.new(size: (Int, Int) = (80, 24)) -> Game {
-  var game = Game { app: App.new(), session: ui.Session.new(size) }
+  var game = Game { state: view.State.new(), session: ui.Session.new(size) }
   _ = game.frame()
   game
 }
@@ -115,7 +115,7 @@ pub fn Game.fly(edit self, burns: [Firing]) {
 
 // Moves the open planner's cursor to this second.
 pub fn Game.move_cursor_to(edit self, second: Int) {
-  planner = @app.attempt?.planner else panic("the planner isn't open")
+  planner = @attempt().planner else panic("the planner isn't open")
   apart = second - planner.cursor(@flight())
   (by_minute, by_second) = if apart > 0 { (">", ".") } else { ("<", ",") }
   @press(by_minute.repeat(apart.abs() / 60) + by_second.repeat(apart.abs() % 60))
@@ -134,10 +134,12 @@ pub fn Game.leave_plot(edit self, key: Str = "\r") {
 
 // Looking
 
-pub fn Game.flight(self) -> Flight { @app.attempt?.flight else panic("it isn't flying") }
+pub fn Game.attempt(self) -> edit Attempt { @state.app.attempt else panic("it isn't flying") }
+
+pub fn Game.flight(self) -> Flight { @attempt().flight }
 
 pub fn Game.frame(edit self) -> Frame {
-  @session.render((edit provider) => with ui.View = edit provider { view.show(edit @app) })
+  @session.render((edit provider) => with ui.View = edit provider { view.show(edit @state) })
 }
 
 // Any run of spaces on the screen counts as one.

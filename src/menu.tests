@@ -49,14 +49,15 @@ test "every mission can be won through the keys, with a star" {
   // The last mission has no next one to move on to.
   game.leave_plot()
   expect game.shows("{mission.title} {mission.par} ★ {spent}")
-  expect game.app.best.size == 1 and game.app.selected == min(index + 1, missions.all.size - 1)
+  expect game.state.app.best.size == 1
+    and game.state.app.selected == min(index + 1, missions.all.size - 1)
 }
 
 test "a win moves on to the next mission, and the list keeps the least fuel" {
   var game = Game.flying()
   game.win_first_mission(2)
   game.leave_plot()
-  expect game.app.selected == 1 and game.shows("The last stretch 13 17")
+  expect game.state.app.selected == 1 and game.shows("The last stretch 13 17")
 
   game.press("{up}\r")
   game.win_first_mission(0)
@@ -72,5 +73,5 @@ test "a failure stays on its mission, and sets no record" {
   var game = Game.flying()
   game.press("q")
   game.leave_plot()
-  expect game.app.selected == 0 and game.shows("The last stretch 13 -")
+  expect game.state.app.selected == 0 and game.shows("The last stretch 13 -")
 }

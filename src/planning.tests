@@ -38,11 +38,11 @@ test "whatever keys came before, Esc closes the planner and changes nothing else
     if game.flight().ending is not none { return }
   }
 
-  var expected = copy (game.app.attempt else panic("it isn't flying"))
+  var expected = copy game.attempt()
   expected.close_planner()
   for _ in 0..3 {
     game.press(esc)
-    expect game.app.attempt == expected
+    expect game.attempt() == expected
   }
 }
 
@@ -205,7 +205,7 @@ test "whatever keys are pressed, the warning shows in full just while the plan i
   game.press("\r")
 
   // Nothing is drawn between these pulses, since a frame for each would make the test slow.
-  edit attempt = game.app.attempt else panic("it isn't flying")
+  edit attempt = game.attempt()
   attempt.open_planner()
   attempt.plan(:move(60))
   for _ in 0..planned { attempt.plan(:tap(:ahead)) }
@@ -218,7 +218,7 @@ test "whatever keys are pressed, the warning shows in full just while the plan i
     short = game.flight().plan.pulses() - game.flight().fuel
     expect screen.contains("won't fire") == (short > 0)
     expect short <= 0 or screen.contains("the last {short} won't fire.")
-    expect screen.contains("Refused") == (game.app.attempt?.planner?.has_refused == true)
+    expect screen.contains("Refused") == (game.attempt().planner?.has_refused == true)
   }
 }
 
@@ -260,7 +260,7 @@ test "a plan ends on the same closing screen as taps by hand, however the clock 
   planned.press(start)
   while planned.flight().ending is none {
     // Nothing is drawn between these ticks, since a frame for each would make the test slow.
-    edit attempt = planned.app.attempt else panic("it isn't flying")
+    edit attempt = planned.attempt()
     for _ in 0..20 { attempt.tick() }
     if planned.flight().ending is none { planned.press(interruptions) }
   }

@@ -96,9 +96,9 @@ test "a skip into the middle of a turn leaves the craft turning, and the later b
 test "a skip keeps the zoom and the chosen speed, even one that the port holds down" {
   var game = Game.planning(1, first_docking())
   game.press("xx+++>>>>>")
-  before = game.app.attempt else panic("it isn't flying")
+  before = game.attempt()
   game.press("\r")
-  expect game.app.attempt?.zoom == -2 and game.app.attempt?.pace == before.pace
+  expect game.attempt().zoom == -2 and game.attempt().pace == before.pace
   expect game.shows("PAUSED 5:00 ×50")
 }
 
