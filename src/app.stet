@@ -31,6 +31,12 @@ pub fn Attempt.puff(self) -> Thruster? {
   if @puff_left > 0s and @planner is none { @flight.pulses.last()?.thruster } else { none }
 }
 
+// How many seconds ahead the cursor is. While the planner is closed, it's at the present.
+fn Attempt.lead(self) -> Size { @planner?.lead else 0 }
+
+// The screen gets the cursor, and the craft at it, from this alone.
+pub fn Attempt.forecast(self) -> Forecast { Forecast.of(@flight, @lead()) }
+
 pub fn Attempt.tick(edit self) {
   claim @flight.has_flown_from(old @flight)
   claim @pace.has_kept_time(old @pace, old @flight, @flight)
@@ -62,7 +68,7 @@ pub fn Attempt.plan(edit self, command: Command) {
 }
 
 pub fn Attempt.skip(edit self) {
-  spec cursor = (old @flight).seconds + ((old @planner)?.lead else 0)
+  spec cursor = (old @flight).seconds + (old self).lead()
 
   claim @flight.has_flown_from(old @flight)
   claim if @flight.ending is none { @flight.seconds == cursor } else { @flight.seconds <= cursor }
@@ -114,8 +120,8 @@ pub fn skip_lands_as_shown(start: Attempt) -> ProofOnly<Bool> {
 
   claim result
 
-  lead = start.planner?.lead else 0
-  shown = Forecast.of(start.flight, lead)
+  lead = start.lead()
+  shown = start.forecast()
   var attempt = copy start
   attempt.skip()
 

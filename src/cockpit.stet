@@ -49,22 +49,15 @@ const strides = [(-1, ',', '['), (1, '.', ']'), (-60, '<', '{'), (60, '>', '}')]
 
 pub fn show(edit attempt: Attempt) {
   handle_events(edit attempt)
-  lead = attempt.planner?.lead else 0
-  forecast = Forecast.of(attempt.flight, lead)
+  forecast = attempt.forecast()
   widgets.title_bar(attempt.flight.mission.title, clock_status(attempt))
   ui.row(gap: 1, () => {
     ui.column(width: :fill, () => {
-      ui.canvas(
-        (edit frame) => map.draw_flight(
-          edit frame,
-          attempt.flight,
-          forecast,
-          attempt.zoom,
-          attempt.puff(),
-          lead,
-        )
-      )
-      ui.label(plan_status(attempt), style: palette.burn)
+      ui.canvas((edit frame) => {
+        map.draw_flight(edit frame, attempt.flight, forecast, attempt.zoom, attempt.puff())
+      })
+
+      ui.label(plan_status(attempt, forecast), style: palette.burn)
       if attempt.planner is not none {
         widgets.key_line(cursor_keys)
         widgets.key_line(burn_keys)
@@ -75,7 +68,7 @@ pub fn show(edit attempt: Attempt) {
     })
 
     ui.separator()
-    instruments.show(attempt.flight, forecast, attempt.planner?.cursor(attempt.flight))
+    instruments.show(attempt.flight, forecast, is_planning: attempt.planner is not none)
   })
 
   ui.label(advice(attempt), style: palette.notice)
@@ -128,11 +121,11 @@ fn clock_status(attempt: Attempt) -> Text {
   "{paused}{units.clock(attempt.flight.seconds)}  ×{attempt.pace.speed(attempt.flight)}"
 }
 
-fn plan_status(attempt: Attempt) -> Text {
+fn plan_status(attempt: Attempt, forecast: Forecast) -> Text {
   flight = attempt.flight
   planned = "{flight.plan.pulses()} planned"
-  if attempt.planner is some(planner) {
-    return "{planned}, cursor at {burn_text(flight, planner.cursor(flight))}"
+  if attempt.planner is not none {
+    return "{planned}, cursor at {burn_text(flight, forecast.cursor)}"
   }
 
   next = flight.plan.first_from(flight.seconds) else return planned

@@ -9,8 +9,11 @@ pub data Forecast {
   // `ending`, if there is one.
   path: List<Craft>,
   ending: Ending?,
+  // The second that the screen shows, on the mission's clock. It's the present unless the planner's
+  // cursor is later.
+  cursor: Int,
   // The craft at the cursor, with that second's burn counted, unless the flight has ended by then.
-  at_cursor: Craft? = none,
+  at_cursor: Craft?,
 }
 
 // Whether the path is the flight's own when it's left alone, and passes no ending before its last.
@@ -41,7 +44,7 @@ pub spec fn Forecast.is_of(self, flight: Flight, lead: Size) -> Bool {
 
 // The planner's cursor is `lead` seconds from now.
 pub fn Forecast.of(flight: Flight, lead: Size = 0) -> Forecast {
-  claim result.is_of(flight, lead)
+  claim result.is_of(flight, lead) and result.cursor == flight.seconds + lead
   claim (result.at_cursor is none) == (result.path.size - 1 <= lead)
   claim if result.at_cursor is some(craft) {
     identical(craft, flight.with_burn_after(flight.craft_after(lead), lead))
@@ -66,7 +69,7 @@ pub fn Forecast.of(flight: Flight, lead: Size = 0) -> Forecast {
     ending = flight.mission.ending_at(next)
   }
 
-  Forecast { path, ending, at_cursor }
+  Forecast { path, ending, cursor: flight.seconds + lead, at_cursor }
 }
 
 // Whether a flight is at its second on the forecast of `start`, with the ending that's foreseen
@@ -81,6 +84,9 @@ pub spec fn Forecast.foresees(self, start: Flight, lead: Size, later: Flight) ->
 
 // How far it looks ahead.
 pub fn Forecast.seconds(self) -> Int { @path.size - 1 }
+
+// The craft where the forecast stops.
+pub fn Forecast.last(self) -> Craft { @path[@seconds()] }
 
 // The second at which the craft is nearest to a point.
 pub fn Forecast.nearest_to(self, point: Vector) -> Size {

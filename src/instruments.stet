@@ -11,12 +11,11 @@ import ./units
 
 pub const width = 28
 
-// `cursor` is the second that the planner is at, if it's open.
-pub fn show(flight: Flight, forecast: Forecast, cursor: Int?) {
+pub fn show(flight: Flight, forecast: Forecast, is_planning: Bool) {
   ui.column(width: :fixed(width), gap: 1, () => {
     fuel_gauge(flight)
-    if cursor is some(second) {
-      preview(flight.mission, forecast.at_cursor, second)
+    if is_planning {
+      preview(flight.mission, forecast)
     } else {
       motion(flight.mission, flight.craft)
       checklist("NOW", Reading.of(flight.craft, flight.mission.berth), flight.mission.limits)
@@ -26,11 +25,11 @@ pub fn show(flight: Flight, forecast: Forecast, cursor: Int?) {
   })
 }
 
-// The craft at a later second. It takes the same rows as the craft now, so nothing below it jumps.
-fn preview(mission: Mission, foreseen: Craft?, second: Int) {
+// The craft at the cursor. It takes the same rows as the craft now, so nothing below it jumps.
+fn preview(mission: Mission, forecast: Forecast) {
   ui.column(height: :fixed(9), () => {
-    ui.label("AT {units.clock(second)}", style: palette.heading)
-    craft = foreseen else return ui.text("The flight has ended by then.")
+    ui.label("AT {units.clock(forecast.cursor)}", style: palette.heading)
+    craft = forecast.at_cursor else return ui.text("The flight has ended by then.")
     motion(mission, craft)
     checklist("", Reading.of(craft, mission.berth), mission.limits)
   })

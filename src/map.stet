@@ -24,17 +24,16 @@ const dot_spacing = 3.0
 
 const arrows = ["▶", "◥", "▲", "◤", "◀", "◣", "▼", "◢"]
 
-// `puff` is a thruster whose exhaust can still be seen. The craft is shown as it will be `lead`
-// seconds from now, or at its end if that's sooner.
+// `puff` is a thruster whose exhaust can still be seen. The craft is shown as it will be at the
+// forecast's cursor, or at its end if that's sooner.
 pub fn draw_flight(
   edit frame: Frame,
   flight: Flight,
   forecast: Forecast,
   zoom: Zoom = 0,
   puff: Thruster? = none,
-  lead: Size = 0,
 ) {
-  craft = forecast.path[min(lead, forecast.seconds())]
+  craft = forecast.at_cursor else forecast.last()
   port = flight.mission.berth.face
   camera = Camera.following(craft.position, port, (frame.columns, frame.rows), zoom)
   var dots = Dots.new(frame.columns, frame.rows)
@@ -45,7 +44,7 @@ pub fn draw_flight(
   draw_station(edit dots, camera, flight.mission)
   dots.paint(edit frame)
 
-  draw_edges(edit frame, flight.seconds + lead)
+  draw_edges(edit frame, forecast.cursor)
   draw_forecast_end(edit frame, camera, forecast)
   if puff is some(thruster) { draw_puff(edit frame, camera, craft, thruster) }
   craft_cells = draw_craft(edit frame, camera, craft)
@@ -181,7 +180,7 @@ fn draw_forecast(edit dots: Dots, camera: Camera, forecast: Forecast) {
 }
 
 fn draw_forecast_end(edit frame: Frame, camera: Camera, forecast: Forecast) {
-  end = forecast.path[forecast.seconds()].position
+  end = forecast.last().position
   match forecast.ending {
     some(:docked(_)) => mark(edit frame, camera, end, "✓", palette.good)
     some(:bounced(_) | :hit(_)) => mark(edit frame, camera, end, "✗", palette.bad)
@@ -204,14 +203,12 @@ fn draw_burns(
   (left, top) = camera.cell_at(craft.position + vec2(-reach, reach))
   (right, bottom) = camera.cell_at(craft.position + vec2(reach, -reach))
   var taken = Set.of(spared), burns_in = Map<Cell, Int>()
-  if forecast.ending is not none {
-    _ = taken.add(camera.cell_at(forecast.path[forecast.seconds()].position))
-  }
+  if forecast.ending is not none { _ = taken.add(camera.cell_at(forecast.last().position)) }
 
   for second, _ in flight.plan.burns {
-    lead = second - flight.seconds
-    if lead >= forecast.seconds() { continue }
-    own = camera.cell_at(forecast.path[lead].position)
+    from_now = second - flight.seconds
+    if from_now >= forecast.seconds() { continue }
+    own = camera.cell_at(forecast.path[from_now].position)
     var cell = copy own
     while (left <= cell.0 <= right and top <= cell.1 <= bottom) or taken.has(cell) { cell.1 -= 1 }
     if is_in_view(frame, own) and not is_in_view(frame, cell) {

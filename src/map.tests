@@ -15,7 +15,7 @@ type Rows = Size where 11 <= it <= 40
 // The map of a flight, with the planner's cursor this many seconds ahead.
 fn map_of(flight: Flight, lead: Size = 0) -> Frame {
   var frame = Frame.new(cells)
-  draw_flight(edit frame, flight, Forecast.of(flight, lead), lead: lead)
+  draw_flight(edit frame, flight, Forecast.of(flight, lead))
   frame
 }
 
@@ -86,8 +86,9 @@ fn places_ahead(start: Flight) -> List<Vector> {
 // Returns how many dots the forecast has.
 fn expect_true_forecast(flight: Flight, zoom: Zoom) -> Int {
   var frame = Frame.new(cells), bare = Frame.new(cells)
-  draw_flight(edit frame, flight, Forecast.of(flight), zoom)
-  draw_flight(edit bare, flight, Forecast { path: [flight.craft], ending: none }, zoom)
+  forecast = Forecast.of(flight)
+  draw_flight(edit frame, flight, forecast, zoom)
+  draw_flight(edit bare, flight, Forecast { ..forecast, path: [flight.craft], ending: none }, zoom)
   picture = Picture.of(frame, palette.forecast)
   camera = camera_on(flight, zoom)
   path = places_ahead(flight).map(place => camera.dot_at(place))
@@ -114,7 +115,7 @@ fn expect_marked(craft: Craft, size: (Size, Size), zoom: Zoom, burn: Cell, end: 
   camera = Camera.following(craft.position, flight.mission.berth.face, size, zoom)
   path =
     [burn, end].map(((column, row)) => Craft { position: camera.place_at(2 * column, 4 * row) })
-  forecast = Forecast { path: [craft] + path, ending: :hit(:panel) }
+  forecast = Forecast { path: [craft] + path, ending: :hit(:panel), cursor: 0, at_cursor: craft }
   draw_flight(edit bare, flight, forecast, zoom)
   flight.plan.put(1, Burn { up: 1 })
   draw_flight(edit marked, flight, forecast, zoom)
@@ -360,7 +361,7 @@ test "every burn that's flown within the map's view is counted in a mark" (
 
   for zoom in [-8, 0, 2, 3, 4] {
     var frame = Frame.new(size)
-    draw_flight(edit frame, flight, forecast, zoom, lead: lead)
+    draw_flight(edit frame, flight, forecast, zoom)
     camera = Camera.following(forecast.path[lead].position, flight.mission.berth.face, size, zoom)
     in_view = places.count(place => {
       (column, row) = camera.cell_at(place)
