@@ -1,11 +1,12 @@
 // Pictures of the station, the craft and its paths.
 import vectors { vec2 }
 import extra/tui { Frame, Style }
+import ./burn_marks { Obstructions }
 import ./camera { Camera, Zoom }
 import ./dots { Cell, Dots, dots_across, dots_down }
 import ./flight { Flight }
 import ./forecast { Forecast }
-import ./missions { Mission }
+import ./missions { Ending, Mission }
 import ./orbit { Craft, Thruster, Vector, full_turn }
 import ./palette
 import ./station { Kind, Rectangle, craft_radius }
@@ -44,14 +45,20 @@ pub fn draw_flight(
   draw_station(edit dots, camera, flight.mission)
   dots.paint(edit frame)
 
+  end = camera.cell_at(forecast.last().position)
+  figure = CraftFigure.of(craft, camera, frame)
+  scale = Scale.of(camera, frame.rows - 2)
   draw_edges(edit frame, forecast.cursor)
-  draw_forecast_end(edit frame, camera, forecast)
+  draw_ending(edit frame, end, forecast.ending)
   if puff is some(thruster) { draw_puff(edit frame, camera, craft, thruster) }
-  craft_cells = draw_craft(edit frame, camera, craft)
-  scale_cells = draw_scale(edit frame, camera, frame.rows - 2)
+  figure.draw(edit frame)
+  scale.draw(edit frame)
 
   // The marks come last, so that nothing can hide one.
-  draw_burns(edit frame, camera, flight, forecast, craft, craft_cells + scale_cells)
+  var spared = Set.of(figure.cells() + scale.cells())
+  if forecast.ending is not none { spared.add(end) }
+  obstructions = Obstructions { spared, craft_box: box_around(craft, camera) }
+  burn_marks.draw(edit frame, burn_cells(camera, flight, forecast), obstructions)
 }
 
 // The whole of a flight, from its start, with a mark wherever a thruster fired.
@@ -64,9 +71,9 @@ pub fn draw_approach(edit frame: Frame, flight: Flight) {
   dots.paint(edit frame)
 
   for pulse in flight.pulses { mark(edit frame, camera, pulse.position, "•", palette.pulse) }
-  _ = draw_craft(edit frame, camera, flight.craft)
+  CraftFigure.of(flight.craft, camera, frame).draw(edit frame)
   mark(edit frame, camera, flight.mission.start.position, "S", palette.heading)
-  _ = draw_scale(edit frame, camera, frame.rows - 1)
+  Scale.of(camera, frame.rows - 1).draw(edit frame)
 }
 
 fn mark(edit frame: Frame, camera: Camera, place: Vector, symbol: Str, style: Style) {
@@ -179,79 +186,41 @@ fn draw_forecast(edit dots: Dots, camera: Camera, forecast: Forecast) {
   }
 }
 
-fn draw_forecast_end(edit frame: Frame, camera: Camera, forecast: Forecast) {
-  end = forecast.last().position
-  match forecast.ending {
-    some(:docked(_)) => mark(edit frame, camera, end, "✓", palette.good)
-    some(:bounced(_) | :hit(_)) => mark(edit frame, camera, end, "✗", palette.bad)
+fn draw_ending(edit frame: Frame, cell: Cell, ending: Ending?) {
+  match ending {
+    some(:docked(_)) => frame.put(cell.0, cell.1, "✓", palette.good)
+    some(:bounced(_) | :hit(_)) => frame.put(cell.0, cell.1, "✗", palette.bad)
     some(:lost | :called_off) | none => {}
   }
 }
 
-// Marks the burns that the flight will reach. There's often one just where the craft is, or where
-// the flight ends, so a mark that would be in the way of either, or of a `spared` cell, goes above
-// it. If that would take it out of view, it goes in the nearest free cell.
-fn draw_burns(
-  edit frame: Frame,
-  camera: Camera,
-  flight: Flight,
-  forecast: Forecast,
-  craft: Craft,
-  spared: [Cell],
-) {
-  reach = if is_distant(camera) { 0.0 } else { craft_radius + camera.meters_per_dot }
-  (left, top) = camera.cell_at(craft.position + vec2(-reach, reach))
-  (right, bottom) = camera.cell_at(craft.position + vec2(reach, -reach))
-  var taken = Set.of(spared), burns_in = Map<Cell, Int>()
-  if forecast.ending is not none { _ = taken.add(camera.cell_at(forecast.last().position)) }
-
+// The cell of each burn that the flight will reach.
+fn burn_cells(camera: Camera, flight: Flight, forecast: Forecast) -> List<Cell> {
+  var cells = List<Cell>()
   for second, _ in flight.plan.burns {
     from_now = second - flight.seconds
     if from_now >= forecast.seconds() { continue }
-    own = camera.cell_at(forecast.path[from_now].position)
-    var cell = copy own
-    while (left <= cell.0 <= right and top <= cell.1 <= bottom) or taken.has(cell) { cell.1 -= 1 }
-    if is_in_view(frame, own) and not is_in_view(frame, cell) {
-      cell = nearest_free_cell(frame, own, taken)
-    }
-
-    burns_in.increment(cell)
+    cells.push(camera.cell_at(forecast.path[from_now].position))
   }
 
-  for (column, row), burns in burns_in {
-    symbol = if burns == 1 { "◆" } else if burns <= 9 { "{burns}" } else { "+" }
-    frame.put(column, row, symbol, palette.burn)
-  }
+  cells
 }
 
-fn is_in_view(frame: Frame, cell: Cell) -> Bool {
-  0 <= cell.0 < frame.columns and 0 <= cell.1 < frame.rows
+// The top left and bottom right cells. A disc has a dot to spare on each side.
+fn box_around(craft: Craft, camera: Camera) -> (Cell, Cell) {
+  reach = if is_distant(camera) { 0.0 } else { craft_radius + camera.meters_per_dot }
+  to_top_left = vec2(-reach, reach)
+  (camera.cell_at(craft.position + to_top_left), camera.cell_at(craft.position - to_top_left))
 }
 
-// It's `own` if the frame is so small that every cell is taken.
-fn nearest_free_cell(frame: Frame, own: Cell, taken: Set<Cell>) -> Cell {
-  var nearest = own, least = Int.max_value()
-  for row in 0..frame.rows {
-    for column in 0..frame.columns {
-      (across, down) = ((column - own.0) * dots_across, (row - own.1) * dots_down)
-      squared = across * across + down * down
-      if squared < least and not taken.has((column, row)) {
-        (nearest, least) = ((column, row), squared)
-      }
-    }
-  }
+// From close up, the craft is the disc that collides, with a wedge that points at its nose.
+type CraftFigure = arrow(Cell, symbol: Text) | disc(Dots)
 
-  nearest
-}
-
-// From close up, the craft is the disc that collides, with a wedge that points at its nose. Returns
-// the cells that it's drawn in.
-fn draw_craft(edit frame: Frame, camera: Camera, craft: Craft) -> List<Cell> {
+fn CraftFigure.of(craft: Craft, camera: Camera, frame: Frame) -> CraftFigure {
   if is_distant(camera) {
     eighth = full_turn / arrows.size
-    arrow = arrows[(craft.heading + eighth / 2) / eighth % arrows.size]
-    mark(edit frame, camera, craft.position, arrow, palette.craft)
-    return [camera.cell_at(craft.position)]
+    direction = (craft.heading + eighth / 2) / eighth % arrows.size
+    return :arrow(camera.cell_at(craft.position), arrows[direction])
   }
 
   nose = craft.nose()
@@ -266,18 +235,41 @@ fn draw_craft(edit frame: Frame, camera: Camera, craft: Craft) -> List<Cell> {
     offset.length() <= craft_radius + 0.3 * camera.meters_per_dot and (is_rim or is_wedge)
   })
 
-  dots.paint(edit frame)
-  dots.used_cells()
+  :disc(dots)
 }
 
-// A ruler of a round length. Returns its cells and the one after, since a count of burns there
-// would read as "50 m2".
-fn draw_scale(edit frame: Frame, camera: Camera, row: Int) -> List<Cell> {
+fn CraftFigure.draw(self, edit frame: Frame) {
+  match self {
+    :arrow((column, row), symbol) => frame.put(column, row, symbol, palette.craft)
+    :disc(dots) => dots.paint(edit frame)
+  }
+}
+
+fn CraftFigure.cells(self) -> List<Cell> {
+  match self {
+    :arrow(cell, _) => [cell]
+    :disc(dots) => dots.used_cells()
+  }
+}
+
+// A ruler of a round length, at the start of a row. There's none if the view is too wide for any.
+type Scale { row: Int, ruler: Text? }
+
+fn Scale.of(camera: Camera, row: Int) -> Scale {
   meters_per_cell = camera.meters_per_dot * F64(dots_across)
   lengths = [1, 2, 5, 10, 20, 50, 100, 200, 500, 1000, 2000, 5000]
-  meters = lengths.first_where(length => F64(length) >= 5.0 * meters_per_cell) else return []
+  meters = lengths.first_where(length => F64(length) >= 5.0 * meters_per_cell)
+    else return Scale { row, ruler: none }
   cells = (F64(meters) / meters_per_cell).round().to_int_clamped()
-  ruler = "├{"─".repeat(cells - 1)}┤ {meters} m"
-  frame.put(0, row, ruler, palette.faint)
-  List.filled_by(ruler.char_count() + 1, column => (column, row))
+  Scale { row, ruler: "├{"─".repeat(cells - 1)}┤ {meters} m" }
+}
+
+fn Scale.draw(self, edit frame: Frame) {
+  if @ruler is some(ruler) { frame.put(0, @row, ruler, palette.faint) }
+}
+
+// With the one after the ruler, since a count of burns there would read as "50 m2".
+fn Scale.cells(self) -> List<Cell> {
+  ruler = @ruler else return []
+  List.filled_by(ruler.char_count() + 1, column => (column, @row))
 }
