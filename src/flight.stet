@@ -1,4 +1,7 @@
 // One attempt at a mission. Only this module can move the craft, spend its fuel or end the attempt.
+// The code comes first, and then the terms of its claims.
+part proofs/flight
+
 import ./contact
 import ./docking
 import ./missions { Ending, Mission }
@@ -41,26 +44,6 @@ pub fn Flight.new(take mission: Mission) -> Flight {
   Flight { craft: mission.start, fuel: mission.fuel, mission }
 }
 
-// Whether this is what a flight becomes when the player asks for one pulse. The pulse costs one
-// unit, pushes the craft and is recorded. It takes no time, ends nothing and leaves the plan alone.
-pub spec fn Flight.is_after_firing(self, before: Flight, thruster: Thruster) -> Bool {
-  if before.fuel == 0 or before.ending is not none { return identical(self, before) }
-  pulse = Pulse { thruster, second: before.seconds, position: before.craft.position }
-  @fuel == before.fuel - 1
-    and identical(@craft, before.craft.after_pulse(thruster))
-    and identical(@pulses, before.pulses + [pulse])
-    and @ending is none
-    and @seconds == before.seconds
-    and identical(@mission, before.mission)
-    and identical(@track, before.track)
-    and identical(@speeds, before.speeds)
-    and identical(@plan, before.plan)
-}
-
-pub spec fn Flight.is_same_but_for_plan(self, other: Flight) -> Bool {
-  identical(self, Flight { ..other, plan: @plan })
-}
-
 // Fires one pulse, unless the tank is empty or the mission is over.
 pub fn Flight.fire(edit self, thruster: Thruster) {
   claim @is_after_firing(old self, thruster)
@@ -80,27 +63,6 @@ pub fn Flight.step(edit self) {
   @fire_burn(@plan.at(@seconds))
   @plan.remove(@seconds)
   @coast_second()
-}
-
-// Whether this is what a flight becomes when it asks for the first `asked` pulses of a burn. As
-// many fire as there's fuel for, each is recorded, and nothing else changes.
-spec fn Flight.is_after_asking(self, before: Flight, burn: Burn, asked: Int) -> Bool {
-  fired = min(asked, before.fuel)
-  @fuel == before.fuel - fired
-    and identical(@craft, burn.after_pulses(before.craft, fired))
-    and identical(@craft.position, before.craft.position)
-    and @pulses.size == before.pulses.size + fired
-    and every index in 0..before.pulses.size { identical(@pulses[index], before.pulses[index]) }
-    and every index in before.pulses.size..@pulses.size {
-      thruster = burn.thruster(index - before.pulses.size)
-      identical(@pulses[index], Pulse { thruster, second: @seconds, position: @craft.position })
-    }
-    and @ending is none
-    and @seconds == before.seconds
-    and identical(@mission, before.mission)
-    and identical(@track, before.track)
-    and identical(@speeds, before.speeds)
-    and identical(@plan, before.plan)
 }
 
 // A pulse at a time, as a player would.
@@ -136,41 +98,24 @@ fn Flight.coast_second(edit self) {
   note_change(edit @speeds, @speed())
 }
 
-spec fn with_speed(speeds: [Speed], craft: Craft) -> [Speed] {
-  speed = Speed { second: craft.age, mm: docking.speed_mm(craft.speed(), craft.age) }
-  if speeds.last()?.mm == speed.mm { speeds } else { speeds + [speed] }
-}
-
 fn note_change(edit speeds: List<Speed>, speed: Speed) {
   if speeds.last()?.mm != speed.mm { speeds.push(speed) }
 }
 
-// The fuel that's left if this flight is left alone for this many seconds, and lasts that long.
-pub spec fn Flight.fuel_after(self, seconds: Int) -> Int {
-  claim 0 <= result <= @fuel
+pub fn Flight.call_off(edit self) {
+  claim @is_after_giving_up(old self)
 
-  if seconds <= 0 { return @fuel }
-  max(@fuel_after(seconds - 1) - @burn_after(seconds - 1).cost(), 0)
+  if @ending is none { @ending = :called_off }
 }
 
-pub spec fn Flight.burn_after(self, seconds: Int) -> Burn { @plan.burn_at(@seconds + seconds) }
-
-// The craft as it is if this flight is left alone for this many seconds, and lasts that long.
-pub spec fn Flight.craft_after(self, seconds: Int) -> Craft {
-  if seconds <= 0 { return @craft }
-  contact.after_second(@mission, @with_burn_after(@craft_after(seconds - 1), seconds - 1))
+// The speed now. It's rounded up as the closing speed is, so that the whole never reads lower than
+// that part of it.
+pub fn Flight.speed(self) -> Speed {
+  Speed { second: @seconds, mm: docking.speed_mm(@craft.speed(), @seconds) }
 }
 
-// A craft with as much of the burn that's this many seconds away as there will be fuel for.
-pub spec fn Flight.with_burn_after(self, craft: Craft, seconds: Int) -> Craft {
-  burn = @burn_after(seconds)
-  burn.after_pulses(craft, min(burn.cost(), @fuel_after(seconds)))
-}
-
-// The ending that this flight has if it's left alone for this many seconds, and lasts that long.
-pub spec fn Flight.ending_after(self, seconds: Int) -> Ending? {
-  if seconds <= 0 { @ending } else { @mission.ending_at(@craft_after(seconds)) }
-}
+// Nothing from here on runs. These are the terms that claims use, here and in other modules.
+// They're written apart from the code above, so that one slip can't change both.
 
 // Whether this is what an earlier flight becomes when it's left alone. It has taken one step for
 // each second on its clock, passed no ending on the way, and spent fuel only on the burns of the
@@ -191,111 +136,68 @@ pub spec fn Flight.has_flown_from(self, earlier: Flight) -> Bool {
     }
 }
 
-// With nothing planned, a flight that's left alone only coasts, and spends nothing.
-pub proof fn unplanned_flight_coasts(flight: Flight, seconds: Int) {
-  require flight.plan.burns.is_empty()
-
-  claim identical(
-    flight.craft_after(seconds),
-    contact.after_seconds(flight.mission, flight.craft, seconds),
-  )
-  claim flight.fuel_after(seconds) == flight.fuel
-
-  if seconds > 0 { unplanned_flight_coasts(flight, seconds - 1) }
+// The craft as it is if this flight is left alone for this many seconds, and lasts that long.
+pub spec fn Flight.craft_after(self, seconds: Int) -> Craft {
+  if seconds <= 0 { return @craft }
+  contact.after_second(@mission, @with_burn_after(@craft_after(seconds - 1), seconds - 1))
 }
 
-// Leaves one second by the plan, and again by tapping its burn by hand. The claim is that the two
-// flights are then the same in everything, including what the closing screen is drawn from.
-pub fn burn_flies_as_taps(start: Flight) -> ProofOnly<Bool> {
-  require start.ending is none
-
-  claim result
-
-  proof maps_go_by_entries()
-  burn = start.plan.at(start.seconds)
-  var planned = copy start, by_hand = copy start
-  planned.step()
-
-  for taps in 0..burn.ahead.abs() {
-    invariant by_hand.is_after_asking(start, burn, taps)
-
-    by_hand.fire(if burn.ahead < 0 { :back } else { :ahead })
-  }
-
-  for taps in 0..burn.up.abs() {
-    invariant by_hand.is_after_asking(start, burn, burn.ahead.abs() + taps)
-
-    by_hand.fire(if burn.up < 0 { :down } else { :up })
-  }
-
-  for taps in 0..burn.turn_left.abs() {
-    invariant by_hand.is_after_asking(start, burn, burn.ahead.abs() + burn.up.abs() + taps)
-
-    by_hand.fire(if burn.turn_left < 0 { :turn_right } else { :turn_left })
-  }
-
-  by_hand.plan.remove(start.seconds)
-  by_hand.step()
-
-  prove identical(planned.pulses, by_hand.pulses)
-  prove identical(planned.plan, by_hand.plan)
-  proof_only(identical(planned, by_hand))
+// A craft with as much of the burn that's this many seconds away as there will be fuel for.
+pub spec fn Flight.with_burn_after(self, craft: Craft, seconds: Int) -> Craft {
+  burn = @burn_after(seconds)
+  burn.after_pulses(craft, min(burn.cost(), @fuel_after(seconds)))
 }
 
-// Two stretches in a row are one longer one, so it doesn't matter how the ticks divide it up.
-pub proof fn stretches_join(first: Flight, second: Flight, third: Flight) {
-  require second.has_flown_from(first), third.has_flown_from(second)
+pub spec fn Flight.burn_after(self, seconds: Int) -> Burn { @plan.burn_at(@seconds + seconds) }
 
-  claim third.has_flown_from(first)
+// The fuel that's left if this flight is left alone for this many seconds, and lasts that long.
+pub spec fn Flight.fuel_after(self, seconds: Int) -> Int {
+  claim 0 <= result <= @fuel
 
-  spec earlier = second.seconds - first.seconds
-  prove every later in 0..=third.seconds - second.seconds {
-    identical(second.craft_after(later), first.craft_after(earlier + later))
-      and second.fuel_after(later) == first.fuel_after(earlier + later)
-  } by {
-    future_is_kept(first, second, later)
-  }
+  if seconds <= 0 { return @fuel }
+  max(@fuel_after(seconds - 1) - @burn_after(seconds - 1).cost(), 0)
 }
 
-// Flying part of the way, and dropping the burns that have fired, changes nothing that's to come.
-proof fn future_is_kept(first: Flight, second: Flight, later: Int) {
-  require second.has_flown_from(first), later >= 0
-
-  spec earlier = second.seconds - first.seconds
-
-  claim identical(second.craft_after(later), first.craft_after(earlier + later))
-  claim second.fuel_after(later) == first.fuel_after(earlier + later)
-
-  if later > 0 { future_is_kept(first, second, later - 1) }
+// The ending that this flight has if it's left alone for this many seconds, and lasts that long.
+pub spec fn Flight.ending_after(self, seconds: Int) -> Ending? {
+  if seconds <= 0 { @ending } else { @mission.ending_at(@craft_after(seconds)) }
 }
 
-// Two stretches from one start are in the same place at the same second, and end at the same
-// second.
-pub proof fn stretches_agree(start: Flight, one: Flight, other: Flight) {
-  require one.has_flown_from(start), other.has_flown_from(start)
-
-  claim if one.seconds == other.seconds {
-    identical(one.craft, other.craft) and one.ending == other.ending
-  }
-
-  claim if one.ending is not none { other.seconds <= one.seconds }
+// Whether this is what a flight becomes when the player asks for one pulse. The pulse costs one
+// unit, pushes the craft and is recorded. It takes no time, ends nothing and leaves the plan alone.
+pub spec fn Flight.is_after_firing(self, before: Flight, thruster: Thruster) -> Bool {
+  if before.fuel == 0 or before.ending is not none { return identical(self, before) }
+  pulse = Pulse { thruster, second: before.seconds, position: before.craft.position }
+  @fuel == before.fuel - 1
+    and identical(@craft, before.craft.after_pulse(thruster))
+    and identical(@pulses, before.pulses + [pulse])
+    and @ending is none
+    and @seconds == before.seconds
+    and identical(@mission, before.mission)
+    and identical(@track, before.track)
+    and identical(@speeds, before.speeds)
+    and identical(@plan, before.plan)
 }
 
-// The speed now. It's rounded up as the closing speed is, so that the whole never reads lower than
-// that part of it.
-pub fn Flight.speed(self) -> Speed {
-  Speed { second: @seconds, mm: docking.speed_mm(@craft.speed(), @seconds) }
-}
-
-// The speed at contact never reads lower than the closing speed that's recorded with it.
-pub proof fn contact_speed_covers_closing(flight: Flight) {
-  require flight.craft.is_under_km_per_second()
-
-  claim if flight.ending is some(:docked(reading) | :bounced(reading)) {
-    flight.speed().mm >= reading.closing_mm
-  }
-
-  docking.whole_speed_covers_closing(flight.craft, flight.mission.berth)
+// Whether this is what a flight becomes when it asks for the first `asked` pulses of a burn. As
+// many fire as there's fuel for, each is recorded, and nothing else changes.
+spec fn Flight.is_after_asking(self, before: Flight, burn: Burn, asked: Int) -> Bool {
+  fired = min(asked, before.fuel)
+  @fuel == before.fuel - fired
+    and identical(@craft, burn.after_pulses(before.craft, fired))
+    and identical(@craft.position, before.craft.position)
+    and @pulses.size == before.pulses.size + fired
+    and every index in 0..before.pulses.size { identical(@pulses[index], before.pulses[index]) }
+    and every index in before.pulses.size..@pulses.size {
+      thruster = burn.thruster(index - before.pulses.size)
+      identical(@pulses[index], Pulse { thruster, second: @seconds, position: @craft.position })
+    }
+    and @ending is none
+    and @seconds == before.seconds
+    and identical(@mission, before.mission)
+    and identical(@track, before.track)
+    and identical(@speeds, before.speeds)
+    and identical(@plan, before.plan)
 }
 
 // Whether this is what a flight becomes when the player gives up. An earlier ending stands.
@@ -304,8 +206,11 @@ pub spec fn Flight.is_after_giving_up(self, before: Flight) -> Bool {
   identical(self, Flight { ..before, ending: :called_off })
 }
 
-pub fn Flight.call_off(edit self) {
-  claim @is_after_giving_up(old self)
+pub spec fn Flight.is_same_but_for_plan(self, other: Flight) -> Bool {
+  identical(self, Flight { ..other, plan: @plan })
+}
 
-  if @ending is none { @ending = :called_off }
+spec fn with_speed(speeds: [Speed], craft: Craft) -> [Speed] {
+  speed = Speed { second: craft.age, mm: docking.speed_mm(craft.speed(), craft.age) }
+  if speeds.last()?.mm == speed.mm { speeds } else { speeds + [speed] }
 }
