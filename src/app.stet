@@ -1,4 +1,6 @@
 // The state of the game, and what the player can do to it. It knows nothing about the screen.
+part proofs/app
+
 import ./camera { Zoom }
 import ./flight { Flight }
 import ./forecast { Forecast }
@@ -92,49 +94,6 @@ pub fn Attempt.zoom_by(edit self, steps: Int) {
   if Zoom.of(@zoom + steps) is some(zoom) { @zoom = zoom }
 }
 
-// Takes one tick at each of these paces, which may be paused or at any speed. The claim is that the
-// flight is then where the forecast from before the first tick says, and has ended as it says,
-// wherever the planner's cursor was.
-pub fn clock_follows_forecast(start: Attempt, lead: Size, paces: [Pace]) -> ProofOnly<Bool> {
-  claim result
-
-  foreseen = Forecast.of(start.flight, lead)
-  var attempt = copy start
-  for chosen in paces {
-    // All the ticks so far are one stretch, and a forecast is that same stretch.
-    invariant attempt.flight.has_flown_from(start.flight)
-
-    spec before = attempt.flight
-    attempt.pace = chosen
-    attempt.tick()
-    proof flight.stretches_join(start.flight, before, attempt.flight)
-  }
-
-  proof_only(foreseen.foresees(start.flight, lead, attempt.flight))
-}
-
-// Skips to the cursor. The claim is that the craft is then where the planner showed it, and that
-// the mission is over, in the way that was foreseen, just if the planner said so.
-pub fn skip_lands_as_shown(start: Attempt) -> ProofOnly<Bool> {
-  require start.planner is not none
-
-  claim result
-
-  lead = start.lead()
-  shown = start.forecast()
-  var attempt = copy start
-  attempt.skip()
-
-  spec flown = attempt.flight.seconds - start.flight.seconds
-  prove shown.foresees(start.flight, lead, attempt.flight)
-  prove flown == min(lead, shown.seconds())
-  proof_only(
-    flown == min(lead, shown.seconds())
-      and identical(attempt.flight.craft, shown.path[flown])
-      and attempt.flight.ending == if shown.at_cursor is none { shown.ending } else { none }
-  )
-}
-
 pub type App {
   pub selected: Size = 0,                    // a position in `missions.all`
   pub attempt: Attempt? = none,              // none while the player is choosing a mission
@@ -142,19 +101,6 @@ pub type App {
 }
 
 pub fn App.new() -> App { App {} }
-
-// Whether the records are an earlier state's, with its attempt counted. Only a docking sets one, by
-// the fuel that has left the tank and for its own mission, and none gets worse.
-pub spec fn App.has_records_of(self, earlier: App) -> Bool {
-  attempt = earlier.attempt else return identical(@best, earlier.best)
-  if attempt.flight.ending is not some(:docked(_)) { return identical(@best, earlier.best) }
-  spent = attempt.flight.mission.fuel - attempt.flight.fuel
-  @best.get(earlier.selected) is some(least)
-    and least == min(spent, earlier.best.get(earlier.selected) else spent)
-    and every other: Int {
-      other == earlier.selected or @best.get(other) == earlier.best.get(other)
-    }
-}
 
 // Starts the selected mission, or starts it again.
 pub fn App.launch(edit self) {
@@ -189,4 +135,17 @@ fn App.record_win(edit self) -> Bool {
   edit best = @best.get_or_insert(@selected, spent)
   best = min(best, spent)
   true
+}
+
+// Whether the records are an earlier state's, with its attempt counted. Only a docking sets one, by
+// the fuel that has left the tank and for its own mission, and none gets worse.
+pub spec fn App.has_records_of(self, earlier: App) -> Bool {
+  attempt = earlier.attempt else return identical(@best, earlier.best)
+  if attempt.flight.ending is not some(:docked(_)) { return identical(@best, earlier.best) }
+  spent = attempt.flight.mission.fuel - attempt.flight.fuel
+  @best.get(earlier.selected) is some(least)
+    and least == min(spent, earlier.best.get(earlier.selected) else spent)
+    and every other: Int {
+      other == earlier.selected or @best.get(other) == earlier.best.get(other)
+    }
 }

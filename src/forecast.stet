@@ -95,7 +95,8 @@ pub fn Forecast.nearest_to(self, point: Vector) -> Size {
 }
 
 // Flies a flight beside its forecast. The claim is that, for any flight, they agree at every second
-// and in how they end.
+// and in how they end. `clock_follows_forecast` doesn't cover this. It's about whichever second the
+// clock has got to, and a flight that never got to the forecast's end would satisfy it.
 pub fn forecast_comes_true(start: Flight, lead: Size) -> ProofOnly<Bool> {
   claim result
 

@@ -1,4 +1,9 @@
 // The burns that the player has planned, each for one second of the mission's clock.
+//
+// Some functions here come in pairs that look like copies: `pulses` and `cost`, `at` and `burn_at`,
+// and `push` and `after_pulses`. The first of each runs, and the second is its spec, which claims
+// use. Keep them apart. If they were one, a slip in it would change the claims along with the code,
+// and they'd still be proved.
 import ./orbit { Craft, Thruster }
 
 // Each field counts pulses, and is negative for the opposite thruster, so a burn never has both.
@@ -59,7 +64,11 @@ pub type Plan { pub readonly burns: Map<Int, Burn> = Map() }
 pub fn Plan.new() -> Plan { Plan {} }
 
 // The burn has no pulses if nothing is planned for that second.
-pub fn Plan.at(self, second: Int) -> Burn { @burns.get(second) else Burn {} }
+pub fn Plan.at(self, second: Int) -> Burn {
+  claim result == @burn_at(second)
+
+  @burns.get(second) else Burn {}
+}
 
 pub spec fn Plan.burn_at(self, second: Int) -> Burn { @burns.get(second) else Burn {} }
 
