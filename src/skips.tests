@@ -71,6 +71,26 @@ test "a skip to an ending, or past it, stops there and shows the same closing sc
   expect game.frame().runs() == waited.frame().runs()
 }
 
+test "the second mission goes as README.md's walk-through says" {
+  var game = Game.flying(mission: 2)
+  for (keys, texts) in [
+    ("p{">".repeat(9)}{left}", ["cursor at 9:00 ←1", "1 planned"]),
+    ("{">".repeat(15)}{".".repeat(10)}{left}", ["cursor at 24:10 ←1", "2 planned"]),
+    (">".repeat(52) + right.repeat(3), ["cursor at 1:16:10 →3", "You dock in 1:30:42"]),
+    ("]]", ["cursor at 1:16:12 →3", "You bounce off"]),
+    ("[[", ["You dock in 1:30:42", "36 of 36"]),
+    ("\r", ["PAUSED 1:16:10", "34 of 36"]),
+    (">".repeat(14) + "\r", ["PAUSED 1:30:10", "31 of 36"]),
+  ] {
+    game.press(keys)
+    game.expect_shown(texts)
+  }
+
+  game.press(" ")
+  game.wait(4s)
+  game.expect_shown(["DOCKED", "Fuel spent 5 of 36"])
+}
+
 // What it leaves
 
 test "a skip leaves the burn at the cursor, which fires only once the cursor is past it" {
